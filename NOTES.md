@@ -1,0 +1,21 @@
+# Notes
+
+## Open questions about the spec
+- **Should a plan that takes no live foliage be refused when past pruning is already over a limit?**
+  The spec refuses a plan that "pushes" the total over. Clearing dead wood pushes nothing, so that
+  plan fits, and the report still shows the excess. Any live cut is refused.
+- **Can a live shoot grow from dead wood?** We take it that it can't. When a branch dies, so does
+  all that grows from it, and a new branch on dead wood is an error. A bare limb that still carries
+  live shoots is a live branch with 0 foliage.
+
+## Rules that must always hold
+1. Cutting a branch costs all the live foliage on it and on everything that grows from it, and no
+   other foliage.
+2. Foliage is counted once. Cutting a limb and one of its offshoots costs the same as the limb alone.
+3. Dead wood, and branches that were removed earlier, add nothing to the dose or to the crown.
+4. A plan that takes live foliage fits exactly when, with the earlier cuts, it is within both the
+   limit for the season and the limit for the run of seasons. Rounding never changes the verdict.
+5. A refused plan shows how far over the limit it is.
+6. Past pruning never makes a plan look milder than it is by itself, and regrowth never writes off
+   a cut that is still in the run.
+7. A mistake in the input, such as a misspelled branch, is an error, and never a smaller dose.
