@@ -1,0 +1,112 @@
+// A tree as it stands at one moment: branches that grow from parent branches, each with the foliage
+// that it carries directly.
+import ./amounts { Amount, Foliage, max_foliage }
+
+// A case's text is the name of the branch at fault.
+pub type TreeError = unknown_branch(Text) | duplicate_branch(Text) | too_much_foliage
+
+TreeError is Shown {
+  fn text(self) -> Text {
+    match self {
+      :unknown_branch(name) => "there is no branch named '{name}'"
+      :duplicate_branch(name) => "there is already a branch named '{name}'"
+      :too_much_foliage => "the foliage adds up to more than {max_foliage.text().with_commas()}"
+    }
+  }
+}
+
+// `parent` is a position in the tree's list. It's none for a stem that grows from the ground.
+type Branch { name: Text, parent: Size?, foliage: Foliage }
+
+pub type Tree {
+  branches: List<Branch>,
+  positions: Map<Text, Size>,
+  pub readonly live_crown: Foliage,
+}
+  // A parent comes before its offshoots, so there are no cycles, and one pass finds a whole limb.
+  claim every at, branch in @branches {
+    if branch.parent is some(parent) { parent < at }
+  }
+  // Each name stands for exactly one branch.
+  claim every name, at in @positions { at < @branches.size and @branches[at].name == name }
+  claim every at, branch in @branches { @positions.get(branch.name) == at }
+  claim @live_crown == @branches.sum(branch => branch.foliage)
+
+// Whether the branch at `at` is one of those named, or grows from one of them at any remove.
+spec fn is_within(branches: [Branch], at: Int, names: [Text]) -> Bool {
+  decreases max(at, 0)
+
+  branch = branches.get(at) else return false
+  names.has(branch.name)
+    or (branch.parent is some(parent) and parent < at and is_within(branches, parent, names))
+}
+
+// The live foliage of the named limbs, with each branch counted once.
+spec fn foliage_within(branches: [Branch], names: [Text]) -> Amount {
+  range_list(0, branches.size).sum(at => counted_foliage(branches, at, names))
+}
+
+spec fn counted_foliage(branches: [Branch], at: Int, names: [Text]) -> Amount {
+  if is_within(branches, at, names) { branches[at].foliage } else { 0 }
+}
+
+pub fn Tree.new() -> Tree { Tree { branches: [], positions: Map(), live_crown: 0 } }
+
+// Adds a live branch. With no parent, it's a stem that grows from the ground.
+pub fn Tree.add_branch(edit self, name: Str, foliage: Foliage, parent: Str? = none) {
+  claim if succeeds { @live_crown == old @live_crown + foliage } else { identical(self, old self) }
+
+  if @positions.has(name) { fail TreeError.duplicate_branch(name) }
+  parent_at: Size? = if parent is some(parent_name) { @position_of(parent_name) } else { none }
+  @live_crown = Foliage.of(@live_crown + foliage) else fail TreeError.too_much_foliage
+  @positions[name] = @branches.size
+  @branches.push(Branch { name, parent: parent_at, foliage })
+}
+
+// Returns the live foliage that these cuts would take, and changes nothing.
+pub fn Tree.foliage_taken_by(self, cuts: [Text]) -> Foliage {
+  claim fails == cuts.any(name => not @positions.has(name))
+  claim if succeeds {
+    result == foliage_within(@branches, cuts) and result <= @live_crown
+  }
+
+  is_taken = @mark_limbs(cuts)
+  var taken: Amount = 0
+  for at, branch in @branches {
+    invariant taken == range_list(0, at).sum(done => counted_foliage(@branches, done, cuts))
+
+    if is_taken[at] { taken += branch.foliage }
+  }
+
+  taken
+}
+
+fn Tree.position_of(self, name: Str) -> Size {
+  @positions.get(name) else fail TreeError.unknown_branch(name)
+}
+
+// Says for each branch whether it's one of those named, or grows from one of them.
+fn Tree.mark_limbs(self, names: [Text]) -> List<Bool> {
+  claim if succeeds {
+    result.size == @branches.size
+      and every at in 0..result.size { result[at] == is_within(@branches, at, names) }
+  }
+
+  var is_marked = List.filled(@branches.size, false)
+  for done, name in names {
+    invariant every at, branch in @branches { is_marked[at] == names[..done].has(branch.name) }
+
+    is_marked[@position_of(name)] = true
+  }
+
+  for at, branch in @branches {
+    invariant every done in 0..at { is_marked[done] == is_within(@branches, done, names) }
+    invariant every later in at..@branches.size {
+      is_marked[later] == names.has(@branches[later].name)
+    }
+
+    if branch.parent is some(parent) and is_marked[parent] { is_marked[at] = true }
+  }
+
+  is_marked
+}
