@@ -3,20 +3,30 @@
 import ./amounts { Amount, Foliage, max_foliage }
 
 // A case's text is the name of the branch at fault.
-pub type TreeError = unknown_branch(Text) | duplicate_branch(Text) | too_much_foliage
+pub type TreeError =
+  | unknown_branch(Text)
+  | duplicate_branch(Text)
+  | dead_branch(Text)
+  | removed_branch(Text)
+  | too_much_foliage
 
 TreeError is Shown {
   fn text(self) -> Text {
     match self {
       :unknown_branch(name) => "there is no branch named '{name}'"
       :duplicate_branch(name) => "there is already a branch named '{name}'"
+      :dead_branch(name) => "branch '{name}' is dead, so nothing can grow on it"
+      :removed_branch(name) => "branch '{name}' was removed earlier"
       :too_much_foliage => "the foliage adds up to more than {max_foliage.text().with_commas()}"
     }
   }
 }
 
+// A removed branch stays in the tree, so that naming it again can be told from a misspelling.
+pub type Condition = alive | dead | removed
+
 // `parent` is a position in the tree's list. It's none for a stem that grows from the ground.
-type Branch { name: Text, parent: Size?, foliage: Foliage }
+type Branch { name: Text, parent: Size?, condition: Condition, foliage: Foliage }
 
 pub type Tree {
   branches: List<Branch>,
@@ -30,6 +40,8 @@ pub type Tree {
   // Each name stands for exactly one branch.
   claim every name, at in @positions { at < @branches.size and @branches[at].name == name }
   claim every at, branch in @branches { @positions.get(branch.name) == at }
+  // Dead wood and removed branches carry no foliage, so they add nothing to a dose or the crown.
+  claim every branch in @branches { branch.condition == :alive or branch.foliage == 0 }
   claim @live_crown == @branches.sum(branch => branch.foliage)
 
 // Whether the branch at `at` is one of those named, or grows from one of them at any remove.
@@ -57,11 +69,42 @@ pub fn Tree.add_branch(edit self, name: Str, foliage: Foliage, parent: Str? = no
   claim if succeeds { @live_crown == old @live_crown + foliage } else { identical(self, old self) }
 
   if @positions.has(name) { fail TreeError.duplicate_branch(name) }
-  parent_at: Size? = if parent is some(parent_name) { @position_of(parent_name) } else { none }
+  parent_at: Size? = if parent is some(parent_name) { @live_position_of(parent_name) } else { none }
   @live_crown = Foliage.of(@live_crown + foliage) else fail TreeError.too_much_foliage
   @positions[name] = @branches.size
-  @branches.push(Branch { name, parent: parent_at, foliage })
+  @branches.push(Branch { name, parent: parent_at, condition: :alive, foliage })
 }
+
+// Replaces the estimate of the foliage that a live branch carries directly, as after regrowth.
+pub fn Tree.set_foliage(edit self, name: Str, foliage: Foliage) {
+  claim if fails { identical(self, old self) }
+
+  at = @live_position_of(name)
+  crown = @live_crown - @branches[at].foliage + foliage
+  @live_crown = Foliage.of(crown) else fail TreeError.too_much_foliage
+  @branches[at].foliage = foliage
+}
+
+// Marks a branch, and all that grows from it, as dead wood.
+pub fn Tree.mark_dead(edit self, name: Str) {
+  claim if fails { identical(self, old self) }
+
+  if @condition_of(name) == :removed { fail TreeError.removed_branch(name) }
+  _ = @strip_limbs([name], :dead)
+}
+
+// Removes these branches and all that grows from them, and returns the live foliage that went.
+pub fn Tree.cut(edit self, cuts: [Text]) -> Foliage {
+  claim fails == cuts.any(name => not (old @positions).has(name))
+  claim if fails { identical(self, old self) }
+  claim if succeeds {
+    result == foliage_within(old @branches, cuts) and @live_crown == old @live_crown - result
+  }
+
+  @strip_limbs(cuts, :removed)
+}
+
+pub fn Tree.condition_of(self, name: Str) -> Condition { @branches[@position_of(name)].condition }
 
 // Returns the live foliage that these cuts would take, and changes nothing.
 pub fn Tree.foliage_taken_by(self, cuts: [Text]) -> Foliage {
@@ -83,6 +126,33 @@ pub fn Tree.foliage_taken_by(self, cuts: [Text]) -> Foliage {
 
 fn Tree.position_of(self, name: Str) -> Size {
   @positions.get(name) else fail TreeError.unknown_branch(name)
+}
+
+fn Tree.live_position_of(self, name: Str) -> Size {
+  at = @position_of(name)
+  match @branches[at].condition {
+    :alive => at
+    :dead => fail TreeError.dead_branch(name)
+    :removed => fail TreeError.removed_branch(name)
+  }
+}
+
+// Takes all the foliage off the named limbs, and returns how much that was. What's left of them
+// gets the new condition.
+fn Tree.strip_limbs(edit self, names: [Text], condition: Condition) -> Foliage {
+  require condition != :alive
+
+  lost = @foliage_taken_by(names)
+  is_stripped = @mark_limbs(names)
+  for at in 0..@branches.size {
+    if not is_stripped[at] { continue }
+    edit branch = @branches[at]
+    branch.foliage = 0
+    if branch.condition != :removed { branch.condition = condition }
+  }
+
+  @live_crown -= lost
+  lost
 }
 
 // Says for each branch whether it's one of those named, or grows from one of them.
