@@ -62,6 +62,18 @@ spec fn counted_foliage(branches: [Branch], at: Int, names: [Text]) -> Amount {
   if is_within(branches, at, names) { branches[at].foliage } else { 0 }
 }
 
+// Whether the named limbs have lost all their foliage, and every other branch is as it was.
+spec fn only_limbs_are_bare(before: [Branch], after: [Branch], names: [Text]) -> Bool {
+  after.size == before.size and every at, branch in before {
+    if is_within(before, at, names) {
+      after[at].condition != :alive
+        and after[at] == Branch { ..branch, condition: after[at].condition, foliage: 0 }
+    } else {
+      after[at] == branch
+    }
+  }
+}
+
 pub fn Tree.new() -> Tree { Tree { branches: [], positions: Map(), live_crown: 0 } }
 
 // Adds a live branch. With no parent, it's a stem that grows from the ground.
@@ -88,6 +100,7 @@ pub fn Tree.set_foliage(edit self, name: Str, foliage: Foliage) {
 // Marks a branch, and all that grows from it, as dead wood.
 pub fn Tree.mark_dead(edit self, name: Str) {
   claim if fails { identical(self, old self) }
+  claim if succeeds { only_limbs_are_bare(old @branches, @branches, [name]) }
 
   if @condition_of(name) == :removed { fail TreeError.removed_branch(name) }
   _ = @strip_limbs([name], :dead)
@@ -100,6 +113,8 @@ pub fn Tree.cut(edit self, cuts: [Text]) -> Foliage {
   claim if succeeds {
     result == foliage_within(old @branches, cuts) and @live_crown == old @live_crown - result
   }
+
+  claim if succeeds { only_limbs_are_bare(old @branches, @branches, cuts) }
 
   @strip_limbs(cuts, :removed)
 }
@@ -179,4 +194,38 @@ fn Tree.mark_limbs(self, names: [Text]) -> List<Bool> {
   }
 
   is_marked
+}
+
+// Adding a cut to a plan never lowers its cost, and adding one inside a limb that's already going
+// doesn't raise it.
+pub proof fn foliage_is_counted_once(tree: Tree, cuts: [Text], extra: Text) {
+  spec before = foliage_within(tree.branches, cuts)
+  spec after = foliage_within(tree.branches, cuts + [extra])
+
+  claim before <= after
+  claim if tree.positions.get(extra) is some(at) and is_within(tree.branches, at, cuts) {
+    before == after
+  }
+
+  prove every at in 0..tree.branches.size { marks_with_extra_cut(tree, cuts, extra, at) } by {
+    extra_cut(tree, cuts, extra, at)
+  }
+}
+
+proof fn extra_cut(tree: Tree, cuts: [Text], extra: Text, at: Size) {
+  require at < tree.branches.size
+  decreases at
+  claim marks_with_extra_cut(tree, cuts, extra, at)
+
+  if tree.branches[at].parent is some(parent) { extra_cut(tree, cuts, extra, parent) }
+}
+
+spec fn marks_with_extra_cut(tree: Tree, cuts: [Text], extra: Text, at: Int) -> Bool {
+  was_taken = is_within(tree.branches, at, cuts)
+  is_taken = is_within(tree.branches, at, cuts + [extra])
+  if tree.positions.get(extra) is some(extra_at) and is_within(tree.branches, extra_at, cuts) {
+    is_taken == was_taken
+  } else {
+    is_taken or not was_taken
+  }
 }
