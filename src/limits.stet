@@ -1,0 +1,92 @@
+// Checks proposed cuts, together with the earlier cuts in a run of seasons, against one limit.
+// A single season is checked in the same way, as a run of one.
+import ./amounts { Amount, Foliage, Percent, is_rounded_up_share, max_foliage, share_of }
+import ./tree { TreeError }
+
+pub type Limit = Percent where 0 <= it <= 100
+
+// Cuts that were made together, and took some live foliage.
+pub data Pruning { crown_before: Foliage, removed: Foliage } where 0 < removed <= crown_before
+
+pub data LimitCheck {
+  limit: Limit,
+  earlier: Foliage,   // what the earlier cuts in the run took
+  total: Foliage,     // that, and what the plan would take
+  baseline: Foliage,  // the crown that the total is measured against
+  share: Percent,     // the total as a share of the baseline, rounded up
+  allowed: Foliage,   // the largest total that's within the limit
+  excess: Foliage,    // how far the total is over that, or 0
+}
+
+pub fn LimitCheck.is_over(self) -> Bool { @excess > 0 }
+
+// The excess in percentage points.
+pub fn LimitCheck.excess_share(self) -> Percent { max(@share - @limit, 0) }
+
+// `recent` holds the run's earlier prunings, oldest first, and `crown` is the live crown today.
+pub fn check_limit(
+  recent: [Pruning],
+  crown: Foliage,
+  proposed: Foliage,
+  limit: Limit,
+) -> LimitCheck {
+  require proposed <= crown
+  claim fails == (crown + recent.sum(pruning => pruning.removed) > max_foliage)
+  claim if succeeds { is_right(result, recent, crown, proposed, limit) }
+
+  // Past pruning never gets a plan through that is over the limit by itself.
+  claim if succeeds and not result.is_over() { is_within_limit(proposed.units, crown.units, limit) }
+
+  var uncut_crown = crown
+  for at, pruning in recent {
+    invariant uncut_crown == crown + recent[..at].sum(done => done.removed)
+
+    uncut_crown = Foliage.of(uncut_crown + pruning.removed) else fail TreeError.too_much_foliage
+  }
+
+  earlier = uncut_crown - crown
+  total = earlier + proposed
+
+  // Taking the smaller one means that regrowth can't dilute the earlier cuts, and that foliage
+  // which has since died can't dilute the new ones. With neither, the two are equal.
+  baseline = if recent.first() is some(first) {
+    min(first.crown_before, uncut_crown)
+  } else {
+    crown
+  }
+
+  // Totals are whole hundredths, so rounding this down doesn't change which of them are within it.
+  allowed = baseline.mul_div(limit.units, 10_000, :floor) else never
+  share = share_of(total, baseline)
+  LimitCheck { limit, earlier, total, baseline, share, allowed, excess: max(total - allowed, 0) }
+}
+
+// Compares a share with a limit exactly. Both amounts are in hundredths.
+pub spec fn is_within_limit(taken: Int, crown: Int, limit: Limit) -> Bool {
+  taken * 10_000 <= limit.units * crown
+}
+
+// What every number in a check means.
+pub spec fn is_right(
+  check: LimitCheck,
+  recent: [Pruning],
+  crown: Foliage,
+  proposed: Foliage,
+  limit: Limit,
+) -> Bool {
+  earlier = recent.sum(pruning => pruning.removed)
+  crown_at_first_cut = if recent.is_empty() { crown } else { recent[0].crown_before }
+  total = check.total.units
+  baseline = check.baseline.units
+
+  check.limit == limit
+    and check.earlier == earlier
+    and check.total == earlier + proposed
+    and check.baseline == min(crown_at_first_cut, crown + earlier)
+    and is_rounded_up_share(check.share, total, baseline)
+    and is_within_limit(check.allowed.units, baseline, limit)
+    and not is_within_limit(check.allowed.units + 1, baseline, limit)
+    and check.excess == max(check.total - check.allowed, 0)
+    and (check.excess == 0) == is_within_limit(total, baseline, limit)
+    and (check.excess == 0) == (check.share <= limit)
+}
