@@ -37,7 +37,7 @@ pub fn check_limit(
   // Past pruning never gets a plan through that is over the limit by itself.
   claim if succeeds and not result.is_over() { is_within_limit(proposed.units, crown.units, limit) }
 
-  var uncut_crown = crown
+  var uncut_crown: Foliage = crown
   for at, pruning in recent {
     invariant uncut_crown == crown + recent[..at].sum(done => done.removed)
 
