@@ -1,0 +1,114 @@
+// The library's way in. A Record follows one tree through the seasons, as it grows, dies back and
+// is pruned, and `assess` says whether a plan fits the user's limits.
+import ./amounts { Foliage, Percent, share_of }
+import ./limits { Limit, LimitCheck, Pruning, check_limit }
+import ./tree { Tree }
+
+// Consecutive seasons have consecutive numbers, as years do.
+pub type Season = Int where it >= 0
+
+// The number of seasons in a run, counting the plan's own.
+pub type RunLength = Int where it >= 1
+
+pub data Limits { per_season: Limit, per_run: Limit, run_length: RunLength }
+pub data Plan { season: Season, cuts: List<Text> }
+
+pub data Assessment {
+  crown: Foliage,  // the live crown before the plan's cuts
+  taken: Foliage,  // the live foliage that they would take
+  dose: Percent,   // that as a share of the crown, rounded up
+  season: LimitCheck,
+  run: LimitCheck,
+}
+
+// A plan that takes no live foliage fits even a tree that's already over a limit, since dead wood
+// may have to come down for safety.
+pub fn Assessment.fits(self) -> Bool { @taken == 0 or not (@season.is_over() or @run.is_over()) }
+
+pub data SeasonIsPast { season: Season, latest: Season }
+
+SeasonIsPast is Shown {
+  fn text(self) -> Text {
+    "season {@season} is before season {@latest}, which is already recorded"
+  }
+}
+
+type Entry { season: Season, pruning: Pruning }
+
+pub type Record { pub readonly tree: Tree, pub readonly season: Season, history: List<Entry> }
+  // The history is in order, and none of it is in the future.
+  claim every at in 1..@history.size { @history[at - 1].season <= @history[at].season }
+  claim every entry in @history { entry.season <= @season }
+
+// Starts the record of a tree that has no branches yet.
+pub fn Record.new(season: Season) -> Record { Record { tree: Tree.new(), season, history: [] } }
+
+// What's recorded from now on happens in this season. Seasons with nothing to record can be
+// skipped.
+pub fn Record.begin_season(edit self, season: Season) {
+  @refuse_past(season)
+  @season = season
+}
+
+// Adds a live branch, which may be new growth. With no parent, it's a stem from the ground.
+pub fn Record.add_branch(edit self, name: Str, foliage: Foliage, parent: Str? = none) {
+  @tree.add_branch(name, foliage, parent)
+}
+
+// Replaces the estimate of the foliage that a live branch carries directly, as after regrowth.
+pub fn Record.set_foliage(edit self, name: Str, foliage: Foliage) {
+  @tree.set_foliage(name, foliage)
+}
+
+// Marks a branch, and all that grows from it, as dead wood.
+pub fn Record.mark_dead(edit self, name: Str) { @tree.mark_dead(name) }
+
+// Records cuts that were really made, whether or not they were within any limit.
+pub fn Record.cut(edit self, cuts: [Text]) {
+  // The history gains exactly what the crown loses.
+  claim if @tree.live_crown == old @tree.live_crown {
+    @history == old @history
+  } else {
+    @history.size == (old @history).size + 1
+      and @history[..@history.size - 1] == old @history
+      and @history.last() is some(entry)
+      and entry.season == @season
+      and entry.pruning.crown_before == old @tree.live_crown
+      and entry.pruning.removed == old @tree.live_crown - @tree.live_crown
+  }
+
+  crown_before = @tree.live_crown
+  removed = @tree.cut(cuts)
+  if removed > 0 {
+    @history.push(Entry { season: @season, pruning: Pruning { crown_before, removed } })
+  }
+}
+
+// Works out a plan's dose and checks it against the limits. The tree is taken to be as it was last
+// recorded, even if the plan is for a later season.
+pub fn Record.assess(self, plan: Plan, limits: Limits) -> Assessment {
+  @refuse_past(plan.season)
+  crown = @tree.live_crown
+  taken = @tree.foliage_taken_by(plan.cuts)
+  this_season = @prunings_since(plan.season)
+  this_run = @prunings_since(first_season_of_run(plan.season, limits.run_length))
+  Assessment {
+    crown,
+    taken,
+    dose: share_of(taken, crown),
+    season: check_limit(this_season, crown, taken, limits.per_season),
+    run: check_limit(this_run, crown, taken, limits.per_run),
+  }
+}
+
+pub fn first_season_of_run(last: Season, length: RunLength) -> Season {
+  max(last - (length - 1), 0)
+}
+
+fn Record.prunings_since(self, first: Season) -> List<Pruning> {
+  @history.filter(entry => entry.season >= first).map(entry => entry.pruning)
+}
+
+fn Record.refuse_past(self, season: Season) {
+  if season < @season { fail SeasonIsPast { season, latest: @season } }
+}
