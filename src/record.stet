@@ -1,7 +1,7 @@
 // The library's way in. A Record follows one tree through the seasons, as it grows, dies back and
 // is pruned, and `assess` says whether a plan fits the user's limits.
-import ./amounts { Foliage, Percent, share_of }
-import ./limits { Limit, LimitCheck, Pruning, check_limit }
+import ./amounts { Foliage, Percent, is_rounded_up_share, max_foliage, share_of }
+import ./limits { Limit, LimitCheck, Pruning, check_limit, is_right, is_within_limit }
 import ./tree { Tree }
 
 // Consecutive seasons have consecutive numbers, as years do.
@@ -39,6 +39,8 @@ pub type Record { pub readonly tree: Tree, pub readonly season: Season, history:
   // The history is in order, and none of it is in the future.
   claim every at in 1..@history.size { @history[at - 1].season <= @history[at].season }
   claim every entry in @history { entry.season <= @season }
+  // Only `cut` touches the history, so regrowth can't write off a cut.
+  claim every pub method except [cut] { @history == old @history }
 
 // Starts the record of a tree that has no branches yet.
 pub fn Record.new(season: Season) -> Record { Record { tree: Tree.new(), season, history: [] } }
@@ -87,11 +89,38 @@ pub fn Record.cut(edit self, cuts: [Text]) {
 // Works out a plan's dose and checks it against the limits. The tree is taken to be as it was last
 // recorded, even if the plan is for a later season.
 pub fn Record.assess(self, plan: Plan, limits: Limits) -> Assessment {
+  spec season_cuts = @prunings_in_run(plan.season, 1)
+  spec run_cuts = @prunings_in_run(plan.season, limits.run_length)
+
+  claim succeeds
+    == (plan.season >= @season
+      and plan.cuts.all(name => @tree.has_branch(name))
+      and @tree.live_crown + season_cuts.sum(pruning => pruning.removed) <= max_foliage
+      and @tree.live_crown + run_cuts.sum(pruning => pruning.removed) <= max_foliage)
+  claim if succeeds {
+    result.crown == @tree.live_crown
+      and result.taken == @tree.foliage_of_limbs(plan.cuts)
+      and is_rounded_up_share(result.dose, result.taken.units, result.crown.units)
+      and is_right(result.season, season_cuts, result.crown, result.taken, limits.per_season)
+      and is_right(result.run, run_cuts, result.crown, result.taken, limits.per_run)
+  }
+
+  claim if succeeds {
+    result.fits()
+      == (result.taken == 0
+        or (meets(result.season, limits.per_season) and meets(result.run, limits.per_run)))
+  }
+
+  // Whatever the history, a plan that fits takes no more of today's crown than either limit.
+  claim if succeeds and result.fits() { result.dose <= min(limits.per_season, limits.per_run) }
+
   @refuse_past(plan.season)
   crown = @tree.live_crown
   taken = @tree.foliage_taken_by(plan.cuts)
   this_season = @prunings_since(plan.season)
   this_run = @prunings_since(first_season_of_run(plan.season, limits.run_length))
+  prove this_season == season_cuts and this_run == run_cuts
+
   Assessment {
     crown,
     taken,
@@ -107,6 +136,15 @@ pub fn first_season_of_run(last: Season, length: RunLength) -> Season {
 
 fn Record.prunings_since(self, first: Season) -> List<Pruning> {
   @history.filter(entry => entry.season >= first).map(entry => entry.pruning)
+}
+
+// The prunings of the `length` seasons that end with `last`.
+spec fn Record.prunings_in_run(self, last: Int, length: Int) -> List<Pruning> {
+  @history.filter(entry => last - length < entry.season <= last).map(entry => entry.pruning)
+}
+
+spec fn meets(check: LimitCheck, limit: Limit) -> Bool {
+  is_within_limit(check.total.units, check.baseline.units, limit)
 }
 
 fn Record.refuse_past(self, season: Season) {

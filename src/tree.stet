@@ -119,6 +119,12 @@ pub fn Tree.cut(edit self, cuts: [Text]) -> Foliage {
   @strip_limbs(cuts, :removed)
 }
 
+pub spec fn Tree.has_branch(self, name: Text) -> Bool { @positions.has(name) }
+
+pub spec fn Tree.foliage_of_limbs(self, names: [Text]) -> Amount {
+  foliage_within(@branches, names)
+}
+
 pub fn Tree.condition_of(self, name: Str) -> Condition { @branches[@position_of(name)].condition }
 
 // Returns the live foliage that these cuts would take, and changes nothing.
