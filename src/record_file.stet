@@ -1,0 +1,99 @@
+// Reads a Record from text that has one event on each line, in the order that they happened.
+// README.md describes the format.
+import ./amounts { Amount, Foliage, max_foliage }
+import ./record { Record, Season }
+
+pub type ReadError = bad_line(number: Int, message: Text) | empty
+
+ReadError is Shown {
+  fn text(self) -> Text {
+    match self {
+      :bad_line(number, message) => "line {number}: {message}"
+      :empty => "there is no tree in it"
+    }
+  }
+}
+
+type SyntaxError =
+  | no_season
+  | unknown_word(Text)
+  | misused(Keyword)
+  | bad_foliage(Text)
+  | bad_season(Text)
+
+SyntaxError is Shown {
+  fn text(self) -> Text {
+    match self {
+      :no_season => "the record has to begin with a season, as in 'season 2025'"
+      :unknown_word(word) =>
+        "'{word}' isn't one of {Keyword.all.map(known => known.name).join(", ")}"
+      :misused(keyword) => "expected '{keyword.name} {keyword.operands}'"
+      :bad_foliage(word) => "'{word}' isn't an amount of foliage: a number from 0 to "
+        + "{max_foliage.text().without_trailing_zeros().with_commas()}, with up to 2 decimal places"
+      :bad_season(word) => "'{word}' isn't a season: a whole number, such as 2025"
+    }
+  }
+}
+
+table Keyword | operands: Str {
+  season      | "NUMBER"
+  branch      | "NAME FOLIAGE [on PARENT]"
+  foliage     | "NAME FOLIAGE"
+  dead        | "NAME"
+  cut         | "NAME..."
+}
+
+pub fn read(text: Str) -> Record fails ReadError {
+  var record: Record? = none
+  for index, line in text.trim_prefix("\u{feff}").lines() {
+    words = words_before_comment(line)
+    if words.is_empty() { continue }
+    {
+      if edit record is some(started) { apply(edit started, words) } else { record = start(words) }
+    } catch e {
+      fail ReadError.bad_line(index + 1, "{e}")
+    }
+  }
+
+  record else fail ReadError.empty
+}
+
+// Later in a line, only a # that stands alone begins a comment. Otherwise `cut north #12` would
+// silently lose a branch that's named for its tag.
+fn words_before_comment(line: Str) -> List<Str> {
+  if line.trim_start().starts_with("#") { return [] }
+  var words = line.words().list()
+  if words.find("#") is some(comment_at) { words.truncate(comment_at) }
+  words
+}
+
+fn start(words: [Str]) -> Record {
+  ["season", number] = words else fail SyntaxError.no_season
+  Record.new(read_season(number))
+}
+
+fn apply(edit record: Record, words: [Str]) {
+  match words {
+    ["season", number] => record.begin_season(read_season(number))
+    ["branch", name, foliage] => record.add_branch(name, read_foliage(foliage))
+    ["branch", name, foliage, "on", parent] =>
+      record.add_branch(name, read_foliage(foliage), parent)
+    ["foliage", name, foliage] => record.set_foliage(name, read_foliage(foliage))
+    ["dead", name] => record.mark_dead(name)
+    ["cut", _, ..] => record.cut(words[1..].map(name => Text(name)))
+    else => {
+      keyword = Keyword.from_name(words[0]) else fail SyntaxError.unknown_word(words[0])
+      fail SyntaxError.misused(keyword)
+    }
+  }
+}
+
+fn read_season(word: Str) -> Season {
+  number = word.to_int() else fail SyntaxError.bad_season(word)
+  Season.of(number) else fail SyntaxError.bad_season(word)
+}
+
+fn read_foliage(word: Str) -> Foliage {
+  amount = Amount.read(word) else fail SyntaxError.bad_foliage(word)
+  Foliage.of(amount) else fail SyntaxError.bad_foliage(word)
+}

@@ -1,0 +1,74 @@
+const every_event = """
+  #Oak by the gate
+  season 2025
+  branch trunk 0
+    branch north 30 on trunk   # over the road
+      branch #12 2.5 on north
+    branch south 50 on trunk
+    branch stub 4 on trunk
+  dead stub
+
+  season 2026
+  foliage south 55.25
+  cut stub #12
+  """
+
+fn error_in(text: Str) -> Text {
+  _ = read(text) catch e { return "{e}" }
+  "no error"
+}
+
+test "each line does what the library's call does" {
+  var record = Record.new(2025)
+  record.add_branch("trunk", 0)
+  record.add_branch("north", 30, "trunk")
+  record.add_branch("#12", 2.5, "north")
+  record.add_branch("south", 50, "trunk")
+  record.add_branch("stub", 4, "trunk")
+  record.mark_dead("stub")
+  record.begin_season(2026)
+  record.set_foliage("south", 55.25)
+  record.cut(["stub", "#12"])
+  expect read(every_event) == record
+  expect read("\u{feff}" + every_event.replace("\n", "\r\n")) == record
+}
+
+test "a record begins with a season" {
+  expect error_in("") == "there is no tree in it"
+  expect error_in("# to do\n") == "there is no tree in it"
+  expect error_in("\nbranch trunk 1")
+    == "line 2: the record has to begin with a season, as in 'season 2025'"
+}
+
+table Mistake  | line: Str                 | message: Str {
+  unknown_word | "prune north"             | "'prune' isn't one of season, branch, foliage, dead, cut"
+  no_parent    | "branch east 5 on"        | "expected 'branch NAME FOLIAGE [on PARENT]'"
+  no_on        | "branch east 5 trunk"     | "expected 'branch NAME FOLIAGE [on PARENT]'"
+  no_cuts      | "cut"                     | "expected 'cut NAME...'"
+  two_dead     | "dead north south"        | "expected 'dead NAME'"
+  named_season | "season spring"           | "'spring' isn't a season: a whole number, such as 2025"
+  minus_season | "season -1"               | "'-1' isn't a season: a whole number, such as 2025"
+  past_season  | "season 2025"             | "season 2025 is before season 2026, which is already recorded"
+  misspelled   | "cut south nroth"         | "there is no branch named 'nroth'"
+  reused_name  | "branch stub 1 on trunk"  | "there is already a branch named 'stub'"
+  on_removed   | "branch sprout 1 on stub" | "branch 'stub' was removed earlier"
+}
+
+test "a mistake is reported with its line" {
+  mistake = each(Mistake.all)
+  expect error_in("{every_event}\n{mistake.line}") == "line 13: {mistake.message}"
+}
+
+test "foliage is never rounded or guessed" {
+  word = each("-1", "1.005", "1,5", "lots", "1000000000000.01", "NaN")
+  expect error_in("season 1\nbranch trunk {word}")
+    == "line 2: '{word}' isn't an amount of foliage: a number from 0 to 1,000,000,000,000, "
+      + "with up to 2 decimal places"
+}
+
+test "a damaged record is read or refused, without a panic" (position: u16, new_byte: u8?) {
+  var input = copy every_event.bytes
+  at = Int(position) % input.size
+  if new_byte is some(byte) { input[at] = byte } else { input.truncate(at) }
+  _ = error_in(input.utf8_lossy())
+}
