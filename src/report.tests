@@ -1,0 +1,59 @@
+import ./amounts { Percent }
+import ./record_file
+
+const oak = """
+  season 2025
+  branch trunk 50
+  branch north 30 on trunk
+  branch south 15 on trunk
+  branch twig 5 on south
+  cut north
+  season 2026
+  branch stub 0 on trunk
+  dead stub
+  """
+
+fn report_on(cuts: [Text], per_run: Int = 40) -> Text {
+  record = record_file.read(oak)
+  plan = Plan { season: 2027, cuts }
+  limits = Limits { per_season: 25, per_run: Percent(per_run), run_length: 3 }
+  report(record.tree, plan, limits, record.assess(plan, limits))
+}
+
+test "a plan that fits" {
+  expect report_on(["twig"]) == """
+    Dose: 7.15% of the live crown (5.00 of 70.00)
+
+                   Earlier  With plan  Allowed   Crown   Share   Limit
+    season 2027       0.00       5.00    17.50   70.00   7.15%  25.00%
+    run 2025-2027    30.00      35.00    40.00  100.00  35.00%  40.00%
+
+    FITS: the plan is within both limits.
+
+    """
+}
+
+test "a refusal shows the excess over each limit" {
+  expect report_on(["south"]).ends_with("""
+    Over the limit for season 2027 by 2.50 of foliage (3.58 percentage points).
+    Over the limit for run 2025-2027 by 10.00 of foliage (10.00 percentage points).
+    REFUSED: the plan doesn't fit the limits.
+
+    """)
+}
+
+test "cuts that add nothing are named, and an old excess is still shown" {
+  expect report_on(["stub", "north"], per_run: 20) == """
+    Dose: 0.00% of the live crown (0.00 of 70.00)
+      stub is dead wood, and adds nothing
+      north was removed earlier, and adds nothing
+
+                   Earlier  With plan  Allowed   Crown   Share   Limit
+    season 2027       0.00       0.00    17.50   70.00   0.00%  25.00%
+    run 2025-2027    30.00      30.00    20.00  100.00  30.00%  20.00%
+
+    Over the limit for run 2025-2027 by 10.00 of foliage (10.00 percentage points).
+    FITS: the plan takes no live foliage.
+
+    """
+}
