@@ -67,6 +67,10 @@ pub fn Record.mark_dead(edit self, name: Str) { @tree.mark_dead(name) }
 
 // Records cuts that were really made, whether or not they were within any limit.
 pub fn Record.cut(edit self, cuts: [Text]) {
+  claim if succeeds {
+    @tree.live_crown == old @tree.live_crown - (old @tree).foliage_of_limbs(cuts)
+  }
+
   // The history gains exactly what the crown loses.
   claim if @tree.live_crown == old @tree.live_crown {
     @history == old @history

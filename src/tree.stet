@@ -79,6 +79,14 @@ pub fn Tree.new() -> Tree { Tree { branches: [], positions: Map(), live_crown: 0
 // Adds a live branch. With no parent, it's a stem that grows from the ground.
 pub fn Tree.add_branch(edit self, name: Str, foliage: Foliage, parent: Str? = none) {
   claim if succeeds { @live_crown == old @live_crown + foliage } else { identical(self, old self) }
+  claim if succeeds {
+    @branches.last() is some(added)
+      and @branches == old @branches + [added]
+      and added.name == name
+      and added.foliage == foliage
+      and added.parent
+        == if parent is some(parent_name) { @positions.get(parent_name) } else { none }
+  }
 
   if @positions.has(name) { fail TreeError.duplicate_branch(name) }
   parent_at: Size? = if parent is some(parent_name) { @live_position_of(parent_name) } else { none }
@@ -90,6 +98,11 @@ pub fn Tree.add_branch(edit self, name: Str, foliage: Foliage, parent: Str? = no
 // Replaces the estimate of the foliage that a live branch carries directly, as after regrowth.
 pub fn Tree.set_foliage(edit self, name: Str, foliage: Foliage) {
   claim if fails { identical(self, old self) }
+  claim if succeeds {
+    @branches.size == (old @branches).size and every other, branch in old @branches {
+      @branches[other] == if branch.name == name { Branch { ..branch, foliage } } else { branch }
+    }
+  }
 
   at = @live_position_of(name)
   crown = @live_crown - @branches[at].foliage + foliage
