@@ -19,3 +19,16 @@
 6. Past pruning never makes a plan look milder than it is by itself, and regrowth never writes off
    a cut that is still in the run.
 7. A mistake in the input, such as a misspelled branch, is an error, and never a smaller dose.
+
+## Other rules that a user would notice
+- Limits have no defaults, and run from 0 to 100%, with up to two decimal places.
+- Seasons are whole numbers from 0 and never go backward, in the record or from it to the plan. A
+  season with nothing recorded still counts toward a run's length.
+- Past cuts are taken as fact, even if they broke a limit.
+- Proposing a dead or removed branch is allowed, and the report says that it adds nothing. Giving
+  one foliage or an offshoot is an error, and so is marking a removed branch dead.
+- A name is case-sensitive, and is never reused, even after its branch is removed. A parent has to
+  be listed before its offshoots.
+- A partial cut is modeled by listing the part that would go as an offshoot. A lower `foliage`
+  estimate shrinks the crown, and doesn't count as pruning.
+- The live crown, with a run's earlier cuts put back, can be at most 1,000,000,000,000 units.
