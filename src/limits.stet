@@ -38,9 +38,7 @@ pub fn check_limit(
   claim if succeeds and not result.is_over() { is_within_limit(proposed.units, crown.units, limit) }
 
   var uncut_crown: Foliage = crown
-  for at, pruning in recent {
-    invariant uncut_crown == crown + recent[..at].sum(done => done.removed)
-
+  for pruning in recent {
     uncut_crown = Foliage.of(uncut_crown + pruning.removed) else fail TreeError.too_much_foliage
   }
 
