@@ -34,7 +34,8 @@ earliest pruning that you want counted.
 | `cut NAME...` | These were removed, with all that grows from them. |
 
 Foliage is in any one unit that you like, with up to two decimal places. A name is one word.
-Indentation is ignored. A `#` begins a comment if it starts the line or stands alone.
+Indentation is ignored. A `#` begins a comment if it starts the line or stands alone. Lines end with
+LF or CR LF. Any other line break in the middle of one, such as a lone carriage return, is an error.
 
 ## How a plan is judged
 The dose is measured against the live crown as it was last recorded.

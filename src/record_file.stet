@@ -1,5 +1,6 @@
 // Reads a Record from text that has one event on each line, in the order that they happened.
 // README.md describes the format.
+import unicode
 import ./amounts { Amount, Foliage, max_foliage }
 import ./record { Record, Season }
 
@@ -16,6 +17,7 @@ ReadError is Shown {
 
 type SyntaxError =
   | no_season
+  | stray_break(Char)
   | unknown_word(Text)
   | misused(Keyword)
   | bad_foliage(Text)
@@ -25,6 +27,8 @@ SyntaxError is Shown {
   fn text(self) -> Text {
     match self {
       :no_season => "the record has to begin with a season, as in 'season 2025'"
+      :stray_break(char) => "there is a line break (U+{Int(char).hex(4).upper_ascii()}) inside "
+        + "this line: end each line with LF or CR LF"
       :unknown_word(word) =>
         "'{word}' isn't one of {Keyword.all.map(known => known.name).join(", ")}"
       :misused(keyword) => "expected '{keyword.name} {keyword.operands}'"
@@ -46,9 +50,10 @@ table Keyword | operands: Str {
 pub fn read(text: Str) -> Record fails ReadError {
   var record: Record? = none
   for index, line in text.trim_prefix("\u{feff}").lines() {
-    words = words_before_comment(line)
-    if words.is_empty() { continue }
     {
+      refuse_stray_break(line)
+      words = words_before_comment(line)
+      if words.is_empty() { continue }
       if edit record is some(started) { apply(edit started, words) } else { record = start(words) }
     } catch e {
       fail ReadError.bad_line(index + 1, "{e}")
@@ -56,6 +61,17 @@ pub fn read(text: Str) -> Record fails ReadError {
   }
 
   record else fail ReadError.empty
+}
+
+// Some editors start a new line at these characters and others don't, so we can't tell whether the
+// user saw what follows one as an event or as part of a comment. Either guess could shrink a dose.
+fn refuse_stray_break(line: Str) {
+  if line.bytes.all(byte => byte is ' '..='~') { return }  // Most lines needn't be decoded.
+  for char in unicode.trim(line).chars {
+    if char is '\r' | '\u{b}' | '\u{c}' | '\u{85}' | '\u{2028}' | '\u{2029}' {
+      fail SyntaxError.stray_break(char)
+    }
+  }
 }
 
 // Later in a line, only a # that stands alone begins a comment. Otherwise `cut north #12` would

@@ -59,6 +59,23 @@ test "a mistake is reported with its line" {
   expect error_in("{every_event}\n{mistake.line}") == "line 13: {mistake.message}"
 }
 
+test "a comment that ends in a lone carriage return doesn't hide the next line" {
+  expect error_in("season 1\nbranch b 90 # x\rcut b")
+    == "line 2: there is a line break (U+000D) inside this line: end each line with LF or CR LF"
+}
+
+test "every other kind of line break is refused too, with or without a comment" {
+  line_break = each("\r", "\u{b}", "\u{c}", "\u{85}", "\u{2028}", "\u{2029}")
+  first = each("branch c 1 # x", "# x", "#", "cut b")
+  expect error_in("season 1\nbranch b 90\n{first}{line_break}cut b")
+    .starts_with("line 3: there is a line break")
+}
+
+test "a stray break at either end of a line hides nothing, and is allowed" {
+  record = read("season 1\nbranch b 90\ncut b")
+  expect read("season 1\r\r\n\u{c}\n\rbranch b 90 # x\u{2028}\ncut b\r") == record
+}
+
 test "foliage is never rounded or guessed" {
   word = each("-1", "1.005", "1,5", "lots", "1000000000000.01", "NaN")
   expect error_in("season 1\nbranch trunk {word}")
