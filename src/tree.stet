@@ -43,6 +43,25 @@ pub type Tree {
   // Dead wood and removed branches carry no foliage, so they add nothing to a dose or the crown.
   claim every branch in @branches { branch.condition == :alive or branch.foliage == 0 }
   claim @live_crown == @branches.sum(branch => branch.foliage)
+  // Nothing lives on dead wood, and nothing is left on a branch that was removed.
+  claim every branch in @branches {
+    if branch.parent is some(parent) {
+      is_as_far_gone(branch.condition, @branches[parent].condition)
+    }
+  }
+  // No branch is forgotten, renamed or moved, and none comes back from death or removal.
+  claim every pub method {
+    (old @branches).size <= @branches.size and every at, branch in old @branches {
+      @branches[at].name == branch.name
+        and @branches[at].parent == branch.parent
+        and is_as_far_gone(@branches[at].condition, branch.condition)
+    }
+  }
+
+// Wood only goes one way: from alive to dead, and from either to removed.
+spec fn is_as_far_gone(condition: Condition, other: Condition) -> Bool {
+  other == :alive or condition == other or condition == :removed
+}
 
 // Whether the branch at `at` is one of those named, or grows from one of them at any remove.
 spec fn is_within(branches: [Branch], at: Int, names: [Text]) -> Bool {
@@ -62,15 +81,28 @@ spec fn counted_foliage(branches: [Branch], at: Int, names: [Text]) -> Amount {
   if is_within(branches, at, names) { branches[at].foliage } else { 0 }
 }
 
-// Whether the named limbs have lost all their foliage, and every other branch is as it was.
-spec fn only_limbs_are_bare(before: [Branch], after: [Branch], names: [Text]) -> Bool {
-  after.size == before.size and every at, branch in before {
-    if is_within(before, at, names) {
-      after[at].condition != :alive
-        and after[at] == Branch { ..branch, condition: after[at].condition, foliage: 0 }
-    } else {
-      after[at] == branch
-    }
+// Whether the named limbs are now removed and bare, and every other branch is as it was.
+pub spec fn Tree.follows_cut(self, before: Tree, cuts: [Text]) -> Bool {
+  @branches.size == before.branches.size and every at, branch in before.branches {
+    @branches[at]
+      == if is_within(before.branches, at, cuts) {
+        Branch { ..branch, condition: :removed, foliage: 0 }
+      } else {
+        branch
+      }
+  }
+}
+
+// Whether what still stood of the named limb is now dead and bare, and every other branch is as it
+// was.
+pub spec fn Tree.follows_death(self, before: Tree, name: Str) -> Bool {
+  @branches.size == before.branches.size and every at, branch in before.branches {
+    @branches[at]
+      == if is_within(before.branches, at, [name]) and branch.condition != :removed {
+        Branch { ..branch, condition: :dead, foliage: 0 }
+      } else {
+        branch
+      }
   }
 }
 
@@ -113,7 +145,7 @@ pub fn Tree.set_foliage(edit self, name: Str, foliage: Foliage) {
 // Marks a branch, and all that grows from it, as dead wood.
 pub fn Tree.mark_dead(edit self, name: Str) {
   claim if fails { identical(self, old self) }
-  claim if succeeds { only_limbs_are_bare(old @branches, @branches, [name]) }
+  claim if succeeds { @follows_death(old self, name) }
 
   if @condition_of(name) == :removed { fail TreeError.removed_branch(name) }
   _ = @strip_limbs([name], :dead)
@@ -127,7 +159,7 @@ pub fn Tree.cut(edit self, cuts: [Text]) -> Foliage {
     result == foliage_within(old @branches, cuts) and @live_crown == old @live_crown - result
   }
 
-  claim if succeeds { only_limbs_are_bare(old @branches, @branches, cuts) }
+  claim if succeeds { @follows_cut(old self, cuts) }
 
   @strip_limbs(cuts, :removed)
 }
