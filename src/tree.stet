@@ -106,19 +106,67 @@ pub spec fn Tree.follows_death(self, before: Tree, name: Str) -> Bool {
   }
 }
 
-pub fn Tree.new() -> Tree { Tree { branches: [], positions: Map(), live_crown: 0 } }
+// Whether one live branch was added, and every other branch is as it was.
+pub spec fn Tree.follows_new_branch(
+  self,
+  before: Tree,
+  name: Str,
+  foliage: Foliage,
+  parent: Str?,
+) -> Bool {
+  @branches.last() is some(added)
+    and @branches == before.branches + [added]
+    and added.name == name
+    and added.condition == :alive
+    and added.foliage == foliage
+    and added.parent == if parent is some(parent_name) { @positions.get(parent_name) } else { none }
+    and @live_crown == before.live_crown + foliage
+}
+
+// Whether the named branch now carries this foliage, and all else is as it was.
+pub spec fn Tree.follows_new_estimate(self, before: Tree, name: Str, foliage: Foliage) -> Bool {
+  @branches.size == before.branches.size and every at, branch in before.branches {
+    @branches[at] == if branch.name == name { Branch { ..branch, foliage } } else { branch }
+  }
+}
+
+pub spec fn Tree.has_no_branches(self) -> Bool { @branches.is_empty() }
+
+pub spec fn Tree.has_branch(self, name: Str) -> Bool { @positions.has(name) }
+
+pub spec fn Tree.branch_is(self, name: Str, condition: Condition) -> Bool {
+  @positions.get(name) is some(at) and @branches[at].condition == condition
+}
+
+// A new branch needs an unused name, a live parent if it has one, and room in the crown.
+pub spec fn Tree.can_add_branch(self, name: Str, foliage: Foliage, parent: Str?) -> Bool {
+  not @has_branch(name)
+    and (parent is none or (parent is some(parent_name) and @branch_is(parent_name, :alive)))
+    and @live_crown + foliage <= max_foliage
+}
+
+// A new estimate needs a live branch, and room in the crown.
+pub spec fn Tree.can_set_foliage(self, name: Str, foliage: Foliage) -> Bool {
+  @positions.get(name) is some(at)
+    and @branches[at].condition == :alive
+    and @live_crown - @branches[at].foliage + foliage <= max_foliage
+}
+
+pub spec fn Tree.can_mark_dead(self, name: Str) -> Bool {
+  @branch_is(name, :alive) or @branch_is(name, :dead)
+}
+
+pub fn Tree.new() -> Tree {
+  claim result.has_no_branches()
+
+  Tree { branches: [], positions: Map(), live_crown: 0 }
+}
 
 // Adds a live branch. With no parent, it's a stem that grows from the ground.
 pub fn Tree.add_branch(edit self, name: Str, foliage: Foliage, parent: Str? = none) {
-  claim if succeeds { @live_crown == old @live_crown + foliage } else { identical(self, old self) }
-  claim if succeeds {
-    @branches.last() is some(added)
-      and @branches == old @branches + [added]
-      and added.name == name
-      and added.foliage == foliage
-      and added.parent
-        == if parent is some(parent_name) { @positions.get(parent_name) } else { none }
-  }
+  claim succeeds == (old self).can_add_branch(name, foliage, parent)
+  claim if fails { identical(self, old self) }
+  claim if succeeds { @follows_new_branch(old self, name, foliage, parent) }
 
   if @positions.has(name) { fail TreeError.duplicate_branch(name) }
   parent_at: Size? = if parent is some(parent_name) { @live_position_of(parent_name) } else { none }
@@ -129,12 +177,9 @@ pub fn Tree.add_branch(edit self, name: Str, foliage: Foliage, parent: Str? = no
 
 // Replaces the estimate of the foliage that a live branch carries directly, as after regrowth.
 pub fn Tree.set_foliage(edit self, name: Str, foliage: Foliage) {
+  claim succeeds == (old self).can_set_foliage(name, foliage)
   claim if fails { identical(self, old self) }
-  claim if succeeds {
-    @branches.size == (old @branches).size and every other, branch in old @branches {
-      @branches[other] == if branch.name == name { Branch { ..branch, foliage } } else { branch }
-    }
-  }
+  claim if succeeds { @follows_new_estimate(old self, name, foliage) }
 
   at = @live_position_of(name)
   crown = @live_crown - @branches[at].foliage + foliage
@@ -144,6 +189,7 @@ pub fn Tree.set_foliage(edit self, name: Str, foliage: Foliage) {
 
 // Marks a branch, and all that grows from it, as dead wood.
 pub fn Tree.mark_dead(edit self, name: Str) {
+  claim succeeds == (old self).can_mark_dead(name)
   claim if fails { identical(self, old self) }
   claim if succeeds { @follows_death(old self, name) }
 
@@ -164,13 +210,16 @@ pub fn Tree.cut(edit self, cuts: [Text]) -> Foliage {
   @strip_limbs(cuts, :removed)
 }
 
-pub spec fn Tree.has_branch(self, name: Text) -> Bool { @positions.has(name) }
-
 pub spec fn Tree.foliage_of_limbs(self, names: [Text]) -> Amount {
   foliage_within(@branches, names)
 }
 
-pub fn Tree.condition_of(self, name: Str) -> Condition { @branches[@position_of(name)].condition }
+pub fn Tree.condition_of(self, name: Str) -> Condition {
+  claim succeeds == @has_branch(name)
+  claim if succeeds { @branch_is(name, result) }
+
+  @branches[@position_of(name)].condition
+}
 
 // Returns the live foliage that these cuts would take, and changes nothing.
 pub fn Tree.foliage_taken_by(self, cuts: [Text]) -> Foliage {
