@@ -41,32 +41,56 @@ pub type Record { pub readonly tree: Tree, pub readonly season: Season, history:
   claim every entry in @history { entry.season <= @season }
   // Only `cut` touches the history, so regrowth can't write off a cut.
   claim every pub method except [cut] { @history == old @history }
+  // Only `begin_season` moves time on, so nothing else can push a cut out of a run.
+  claim every pub method except [begin_season] { @season == old @season }
+  // A change that's refused leaves no trace.
+  claim every pub method { succeeds or identical(self, old self) }
 
 // Starts the record of a tree that has no branches yet.
-pub fn Record.new(season: Season) -> Record { Record { tree: Tree.new(), season, history: [] } }
+pub fn Record.new(season: Season) -> Record {
+  claim result.season == season and result.tree.has_no_branches() and result.history.is_empty()
+
+  Record { tree: Tree.new(), season, history: [] }
+}
 
 // What's recorded from now on happens in this season. Seasons with nothing to record can be
 // skipped.
 pub fn Record.begin_season(edit self, season: Season) {
+  claim succeeds == (season >= old @season)
+  claim if succeeds { @season == season and identical(@tree, old @tree) }
+
   @refuse_past(season)
   @season = season
 }
 
 // Adds a live branch, which may be new growth. With no parent, it's a stem from the ground.
 pub fn Record.add_branch(edit self, name: Str, foliage: Foliage, parent: Str? = none) {
+  claim succeeds == (old @tree).can_add_branch(name, foliage, parent)
+  claim if succeeds { @tree.follows_new_branch(old @tree, name, foliage, parent) }
+
   @tree.add_branch(name, foliage, parent)
 }
 
 // Replaces the estimate of the foliage that a live branch carries directly, as after regrowth.
 pub fn Record.set_foliage(edit self, name: Str, foliage: Foliage) {
+  claim succeeds == (old @tree).can_set_foliage(name, foliage)
+  claim if succeeds { @tree.follows_new_estimate(old @tree, name, foliage) }
+
   @tree.set_foliage(name, foliage)
 }
 
 // Marks a branch, and all that grows from it, as dead wood.
-pub fn Record.mark_dead(edit self, name: Str) { @tree.mark_dead(name) }
+pub fn Record.mark_dead(edit self, name: Str) {
+  claim succeeds == (old @tree).can_mark_dead(name)
+  claim if succeeds { @tree.follows_death(old @tree, name) }
+
+  @tree.mark_dead(name)
+}
 
 // Records cuts that were really made, whether or not they were within any limit.
 pub fn Record.cut(edit self, cuts: [Text]) {
+  claim succeeds == cuts.all(name => (old @tree).has_branch(name))
+  claim if succeeds { @tree.follows_cut(old @tree, cuts) }
   claim if succeeds {
     @tree.live_crown == old @tree.live_crown - (old @tree).foliage_of_limbs(cuts)
   }
