@@ -21,7 +21,11 @@ pub data LimitCheck {
 pub fn LimitCheck.is_over(self) -> Bool { @excess > 0 }
 
 // The excess in percentage points.
-pub fn LimitCheck.excess_share(self) -> Percent { max(@share - @limit, 0) }
+pub fn LimitCheck.excess_share(self) -> Percent {
+  claim result == if @share > @limit { @share - @limit } else { 0 }
+
+  max(@share - @limit, 0)
+}
 
 // `recent` holds the run's earlier prunings, oldest first, and `crown` is the live crown today.
 pub fn check_limit(
@@ -36,6 +40,9 @@ pub fn check_limit(
 
   // Past pruning never gets a plan through that is over the limit by itself.
   claim if succeeds and not result.is_over() { is_within_limit(proposed.units, crown.units, limit) }
+
+  // Nor does it make the plan's share look smaller than it is by itself.
+  claim if succeeds { proposed.units * 10_000 <= result.share.units * crown.units }
 
   var uncut_crown: Foliage = crown
   for pruning in recent {

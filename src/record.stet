@@ -142,6 +142,12 @@ pub fn Record.assess(self, plan: Plan, limits: Limits) -> Assessment {
   // Whatever the history, a plan that fits takes no more of today's crown than either limit.
   claim if succeeds and result.fits() { result.dose <= min(limits.per_season, limits.per_run) }
 
+  // Past pruning never shows a plan as milder than it is by itself.
+  claim if succeeds { result.dose <= min(result.season.share, result.run.share) }
+
+  // A refusal always has an excess to show, and rounding never shows that as 0.
+  claim if succeeds and not result.fits() { has_excess(result.season) or has_excess(result.run) }
+
   @refuse_past(plan.season)
   crown = @tree.live_crown
   taken = @tree.foliage_taken_by(plan.cuts)
@@ -174,6 +180,8 @@ spec fn Record.prunings_in_run(self, last: Int, length: Int) -> List<Pruning> {
 spec fn meets(check: LimitCheck, limit: Limit) -> Bool {
   is_within_limit(check.total.units, check.baseline.units, limit)
 }
+
+spec fn has_excess(check: LimitCheck) -> Bool { check.excess > 0 and check.excess_share() > 0 }
 
 fn Record.refuse_past(self, season: Season) {
   if season < @season { fail SeasonIsPast { season, latest: @season } }
