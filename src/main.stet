@@ -4,7 +4,7 @@ import error
 import io
 import system
 import ./limits { Limit }
-import ./record { Limits, Plan, RunLength, Season }
+import ./record { Limits, Plan, Record, RunLength, Season }
 import ./record_file
 import ./report { report }
 
@@ -28,6 +28,20 @@ Options is cli.Cli {
 
 // Returns the report, and whether the plan fits.
 fn run(options: Options) -> (Text, Bool) {
+  // Both come from one assessment, of the record that was read and the plan that was asked for.
+  claim if succeeds {
+    last record_file.read returned loaded
+      and last Record.assess(assessed, asked, allowed) returned found
+      and identical(assessed, loaded)
+      and asked.season == options.season
+      and asked.cuts == options.cuts
+      and allowed.per_season == options.season_limit
+      and allowed.per_run == options.run_limit
+      and allowed.run_length == options.run_length
+      and result.0 == report(assessed.tree, asked, allowed, found)
+      and result.1 == found.fits()
+  }
+
   input = io.reader_or_stdin(options.file.path())
   text = input.read_all().into_text() else fail error.other("the record isn't UTF-8 text")
   record = record_file.read(text)
@@ -47,6 +61,16 @@ fn report_error(exit_code: u8, message: Str) -> u8 {
 }
 
 fn main() -> u8 {
+  // The exit code gives a verdict only once the whole report is out.
+  claim every run(_) returned outcome {
+    result == 3 or (io.printed() == outcome.0.bytes and result == if outcome.1 { 0 } else { 1 })
+  }
+
+  claim if result == 3 { io.with_stdout failed }
+
+  // Wrong input gets no dose.
+  claim if run failed { result == 2 and io.printed() == [] }
+
   options = cli.read<Options>("dose") catch e { return cli.report(e) }
   (text, fits) = run(options) catch e { return report_error(2, "{e}") }
   io.with_stdout(add => add(text)) catch e {

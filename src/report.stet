@@ -7,11 +7,23 @@ import ./tree { Tree }
 
 // `assessment` is the one for this plan, on this tree and under these limits.
 pub fn report(tree: Tree, plan: Plan, limits: Limits, assessment: Assessment) -> Text {
+  spec run_start = max(plan.season - limits.run_length + 1, 0)
+
+  claim succeeds == plan.cuts.all(name => tree.has_branch(name))
+
+  // It ends with the excess over each limit that's broken, and then the verdict.
+  claim if succeeds {
+    result.bytes.ends_with(
+      excess_line("season {plan.season}", assessment.season)
+        + excess_line("run {run_start}-{plan.season}", assessment.run)
+        + verdict_line(assessment).bytes
+    )
+  }
+
   first_season = first_season_of_run(plan.season, limits.run_length)
-  checks: List<(Text, LimitCheck)> = [
-    ("season {plan.season}", assessment.season),
-    ("run {first_season}-{plan.season}", assessment.run),
-  ]
+  season = "season {plan.season}"
+  run = "run {first_season}-{plan.season}"
+  checks: List<(Text, LimitCheck)> = [(season, assessment.season), (run, assessment.run)]
 
   var text =
     "Dose: {assessment.dose}% of the live crown ({assessment.taken} of {assessment.crown})\n"
@@ -25,14 +37,26 @@ pub fn report(tree: Tree, plan: Plan, limits: Limits, assessment: Assessment) ->
   }
 
   text.add("\n{table_of(checks)}\n")
-  for (period, check) in checks {
-    if check.is_over() {
-      text.add("Over the limit for {period} by {check.excess} of foliage")
-      text.add(" ({check.excess_share()} percentage points).\n")
-    }
-  }
+  text + conclusion(season, run, assessment)
+}
 
-  text + verdict(assessment) + "\n"
+// `season` and `run` name the two periods.
+fn conclusion(season: Str, run: Str, assessment: Assessment) -> Text {
+  claim result.bytes
+    == excess_line(season.bytes, assessment.season)
+      + excess_line(run.bytes, assessment.run)
+      + verdict_line(assessment).bytes
+
+  describe_excess(season, assessment.season)
+    + describe_excess(run, assessment.run)
+    + verdict(assessment)
+    + "\n"
+}
+
+fn describe_excess(period: Str, check: LimitCheck) -> Text {
+  if not check.is_over() { return "" }
+  "Over the limit for {period} by {check.excess} of foliage"
+    + " ({check.excess_share()} percentage points).\n"
 }
 
 fn table_of(checks: [(Text, LimitCheck)]) -> Text {
@@ -49,4 +73,22 @@ fn verdict(assessment: Assessment) -> Str {
   if not assessment.fits() { return "REFUSED: the plan doesn't fit the limits." }
   if assessment.taken == 0 { return "FITS: the plan takes no live foliage." }
   "FITS: the plan is within both limits."
+}
+
+// What a report has to say of one limit.
+spec fn excess_line(period: [u8], check: LimitCheck) -> [u8] {
+  if check.excess == 0 { return [] }
+  points = max(check.share - check.limit, 0)
+  "Over the limit for ".bytes
+    + period
+    + " by {check.excess} of foliage ({points} percentage points).\n".bytes
+}
+
+spec fn verdict_line(assessment: Assessment) -> Str {
+  if assessment.taken == 0 { return "FITS: the plan takes no live foliage.\n" }
+  if assessment.season.excess == 0 and assessment.run.excess == 0 {
+    return "FITS: the plan is within both limits.\n"
+  }
+
+  "REFUSED: the plan doesn't fit the limits.\n"
 }

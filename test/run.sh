@@ -1,5 +1,5 @@
 #!/bin/sh
-# Runs the built program, $PROGRAM, on trees far larger than any real one.
+# Runs the built program, $PROGRAM, on trees far larger than any real one, and on a full disk.
 set -eu
 
 # Assesses the cuts that follow a file and an exit code, and saves the report in the file out.
@@ -36,3 +36,10 @@ assess wide 0 t4000
 expect_text 't4000 was removed earlier'
 assess wide 1 t4001
 expect_text 'Over the limit for run 1-3 by 0.50 of foliage'
+
+# A report that couldn't be written gives no verdict, whether or not the plan fits.
+if [ -w /dev/full ]; then
+  ln -sf /dev/full out
+  assess wide 3 t4000
+  assess wide 3 t4001
+fi
