@@ -1,5 +1,6 @@
 // These tests run the real main on a simulated machine.
 import server/scenarios { CommandResult, run_command, start_command }
+import ./model { Trial }
 
 const oak: Str = embed "../examples/oak.txt"
 const usual = "--season 2027 --season-limit 25 --run-limit 40 --run-length 3"
@@ -35,6 +36,14 @@ test "a mild plan that pushes the run over its limit exits with 1" with scenario
 
       """
     expect run_command("oak north sprout {usual}") == CommandResult { exit_code: 1, stdout }
+  })
+}
+
+test "the whole report and the exit code match a simple model" (trial: Trial) with scenarios {
+  outcome = trial.outcome()
+  with_tool(() => {
+    expect run_command("- {outcome.arguments()}", input: outcome.file())
+      == CommandResult { exit_code: if outcome.fits() { 0 } else { 1 }, stdout: outcome.report() }
   })
 }
 
