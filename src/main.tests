@@ -1,6 +1,6 @@
 // These tests run the real main on a simulated machine.
 import server/scenarios { CommandResult, run_command, start_command }
-import ./model { Trial }
+import ./model { FaultyTrial, Trial }
 
 const oak: Str = embed "../examples/oak.txt"
 const usual = "--season 2027 --season-limit 25 --run-limit 40 --run-length 3"
@@ -58,6 +58,27 @@ test "wrong input exits with 2, and gives no dose" with scenarios {
 
     scenarios.write_file("latin", [u8(0xe9)])
     expect run_command("latin {usual}") == wrong_input("the record isn't UTF-8 text")
+  })
+}
+
+test "a mistake in any record exits with 2, and gives no dose" (trial: FaultyTrial, pick: u8)
+    with scenarios {
+  records = trial.records()
+  faulty = records[Int(pick) % records.size]
+  with_tool(() => {
+    result = run_command("- 0 {usual}", input: faulty.text)
+    expect result.exit_code == 2 and result.stdout == ""
+    expect result.stderr.starts_with("dose: line {faulty.wrong_line}: ")
+  })
+}
+
+test "a misspelled cut in any plan exits with 2, and gives no dose" (trial: Trial) with scenarios {
+  outcome = trial.outcome()
+  with_tool(() => {
+    for arguments in ["0x {outcome.arguments()}", "{outcome.arguments()} 0x"] {
+      expect run_command("- {arguments}", input: outcome.file())
+        == wrong_input("there is no branch named '0x'")
+    }
   })
 }
 

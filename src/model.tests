@@ -15,11 +15,32 @@ type Step =
 
 type Few = Int where 0 <= it <= 3
 type Hundredths = Int where 0 <= it <= 10_000
+type Number = Decimal(2)
 
-// A branch is named for its position, and `path` runs from its stem to itself.
-data Wood { path: List<Int>, foliage: Int, is_dead: Bool = false, is_gone: Bool = false }
+const most_foliage = 100_000_000_000_000
+
+// `path` has the names from a branch's stem to itself.
+data Wood {
+  name: Text,
+  path: List<Text>,
+  foliage: Int,
+  is_dead: Bool = false,
+  is_gone: Bool = false,
+}
+
 data PastCut { season: Int, crown_before: Int, removed: Int }
-data Model { season: Int = 0, wood: List<Wood> = [], past: List<PastCut> = [], file: Text }
+
+// A line that would be a mistake if it had this number.
+data Mistake { number: Int, line: Text }
+
+// `lines` has the lines that were accepted, and `mistakes` has the others.
+data Model {
+  season: Int,
+  wood: List<Wood> = [],
+  past: List<PastCut> = [],
+  lines: List<Text> = [],
+  mistakes: List<Mistake> = [],
+}
 
 fn Wood.is_live(self) -> Bool { not @is_dead and not @is_gone }
 
@@ -28,69 +49,92 @@ fn Model.crown(self) -> Int {
 }
 
 // Cuts, and measures how much smaller the crown is afterward.
-fn Model.cut(edit self, cuts: [Int]) -> Int {
+fn Model.cut(edit self, cuts: [Text]) -> Int {
   before = @crown()
   for edit wood in @wood {
-    if cuts.any(at => wood.path.has(at)) { wood.is_gone = true }
+    if cuts.any(name => wood.path.has(name)) { wood.is_gone = true }
   }
 
   before - @crown()
 }
 
-fn Model.pick(self, pick: u8) -> Int { Int(pick) % @wood.size }
+fn Model.find(self, name: Str) -> Int? { @wood.find_where(wood => wood.name == name) }
 
-fn Model.sprout(edit self, parent: Int?, foliage: Int) {
-  at = @wood.size
-  path: List<Int> = if parent is some(below) { @wood[below].path + [at] } else { [at] }
-  @wood.push(Wood { path, foliage })
-  place = if parent is some(below) { " on {below}" } else { "" }
-  @file.add("branch {at} {foliage}e-2{place}\n")
+// Returns the model after one line of the record, or none if that line is a mistake.
+fn Model.after(self, words: [Text]) -> Model? {
+  var next = copy self
+  match words {
+    ["season", number] => {
+      next.season = try number.to_int()
+      if next.season < @season { return none }
+    }
+    ["branch", name, foliage] => {
+      next.wood.push(Wood { name, path: [name], foliage: try foliage_in(foliage) })
+    }
+    ["branch", name, foliage, "on", parent_name] => {
+      parent = @wood[try @find(parent_name)]
+      if not parent.is_live() { return none }
+      next.wood.push(Wood { name, path: parent.path + [name], foliage: try foliage_in(foliage) })
+    }
+    ["foliage", name, foliage] => {
+      at = try @find(name)
+      if not @wood[at].is_live() { return none }
+      next.wood[at].foliage = try foliage_in(foliage)
+    }
+    ["dead", name] => {
+      if @wood[try @find(name)].is_gone { return none }
+      for edit wood in next.wood {
+        if wood.path.has(name) { wood.is_dead = true }
+      }
+    }
+    ["cut", _, ..] => {
+      if words[1..].any(name => @find(name) is none) { return none }
+      removed = next.cut(words[1..])
+      if removed > 0 {
+        next.past.push(PastCut { season: @season, crown_before: @crown(), removed })
+      }
+    }
+    else => return none
+  }
+
+  is_name_reused = Set.of(next.wood.map(wood => wood.name)).size < next.wood.size
+  if is_name_reused or next.crown() > most_foliage { none } else { next }
 }
 
-fn Model.take_step(edit self, step: Step) {
-  match step {
-    :wait(seasons) => {
-      @season += seasons
-      @file.add("season {@season}\n")
-    }
-    :sprout(pick, foliage) => {
-      parent = pick.map(number => @pick(number))
-      if parent is some(at) and not @wood[at].is_live() { return }
-      @sprout(parent, foliage)
-    }
-    :regrow(pick, foliage) => {
-      at = @pick(pick)
-      if not @wood[at].is_live() { return }
-      @wood[at].foliage = foliage
-      @file.add("foliage {at} {foliage}e-2\n")
-    }
-    :die(pick) => {
-      at = @pick(pick)
-      if @wood[at].is_gone { return }
-      for edit wood in @wood {
-        if wood.path.has(at) { wood.is_dead = true }
-      }
+fn foliage_in(word: Str) -> Int? {
+  hundredths = (try Number.read(word)).units
+  if 0 <= hundredths <= most_foliage { hundredths } else { none }
+}
 
-      @file.add("dead {at}\n")
-    }
-    :cut(first, second) => {
-      cuts = [@pick(first), @pick(second else first)]
-      crown_before = @crown()
-      removed = @cut(cuts)
-      if removed > 0 {
-        @past.push(PastCut { season: @season, crown_before, removed })
-      }
-
-      @file.add("cut {cuts[0]} {cuts[1]}\n")
-    }
+// Adds a line to the record, or sets it aside if it's a mistake.
+fn Model.write(edit self, line: Str) {
+  if @after(line.words().map(word => Text(word))) is some(next) {
+    self = next
+    @lines.push(line)
+  } else {
+    @mistakes.push(Mistake { number: @lines.size + 1, line })
   }
+}
+
+fn Model.pick(self, pick: u8) -> Text { @wood[Int(pick) % @wood.size].name }
+
+// A generated branch is named for its position.
+fn Model.take_step(edit self, step: Step) {
+  @write(match step {
+    :wait(seasons) => "season {@season + seasons}"
+    :sprout(none, foliage) => "branch {@wood.size} {foliage}e-2"
+    :sprout(some(parent), foliage) => "branch {@wood.size} {foliage}e-2 on {@pick(parent)}"
+    :regrow(pick, foliage) => "foliage {@pick(pick)} {foliage}e-2"
+    :die(pick) => "dead {@pick(pick)}"
+    :cut(first, second) => "cut {@pick(first)} {@pick(second else first)}"
+  })
 }
 
 // Three forked stems, so that one cut doesn't end the tree, and then these steps.
 fn history(steps: [Step]) -> Model {
-  var model = Model { file: "season 0\n" }
+  var model = Model { season: 0, lines: ["season 0"] }
   for at in 0..12 {
-    model.sprout(if at < 3 { none } else { at / 2 - 1 }, 7 * at)
+    model.take_step(:sprout(if at < 3 { none } else { u8(at / 2 - 1) }, u8(7 * at)))
   }
 
   for step in steps { model.take_step(step) }
@@ -115,7 +159,7 @@ data Figures { period: Text, earlier: Int, total: Int, baseline: Int, limit: Int
 // A trial's record and plan, and what should come of them.
 pub type Outcome {
   model: Model,
-  cuts: List<Int>,
+  cuts: List<Text>,
   plan_season: Int,
   run_length: Int,
   taken: Int,
@@ -168,11 +212,11 @@ fn decimal(hundredths: Int) -> Text { "{hundredths / 100}.{(hundredths % 100).ze
 
 pub fn Outcome.fits(self) -> Bool { @taken == 0 or (@season.excess == 0 and @run.excess == 0) }
 
-pub fn Outcome.file(self) -> Text { @model.file }
+pub fn Outcome.file(self) -> Text { @model.lines.join("\n") + "\n" }
 
 // The command line, after the record's name.
 pub fn Outcome.arguments(self) -> Text {
-  @cuts.map(at => "{at} ").join("")
+  @cuts.map(name => "{name} ").join("")
     + "--season {@plan_season} --run-length {@run_length}"
     + " --season-limit {decimal(@season.limit)} --run-limit {decimal(@run.limit)}"
 }
@@ -182,11 +226,12 @@ pub fn Outcome.report(self) -> Text {
   crown = @model.crown()
   var text = "Dose: {decimal(share(@taken, crown))}% of the live crown"
     + " ({decimal(@taken)} of {decimal(crown)})\n"
-  for at in @cuts {
-    if @model.wood[at].is_gone {
-      text.add("  {at} was removed earlier, and adds nothing\n")
-    } else if @model.wood[at].is_dead {
-      text.add("  {at} is dead wood, and adds nothing\n")
+  for name in @cuts {
+    wood = @model.wood[@model.find(name) else panic("a trial only cuts its own branches")]
+    if wood.is_gone {
+      text.add("  {name} was removed earlier, and adds nothing\n")
+    } else if wood.is_dead {
+      text.add("  {name} is dead wood, and adds nothing\n")
     }
   }
 
@@ -231,9 +276,71 @@ fn in_columns(rows: [List<Text>]) -> Text {
   text
 }
 
+// Lines that are wrong whatever has become of the branch that's picked.
+fn Model.slips(self, pick: u8) -> List<Text> {
+  name = @pick(pick)
+  too_much = decimal(most_foliage - @crown() + 1)
+  [
+    "cut {name}x",
+    "cut {name} x",
+    "cut x {name}",
+    "cut {name},{name}",
+    "cut {name} #{name}",
+    "cut {@wood.size}",
+    "cut",
+    "Cut {name}",
+    "{name}",
+    "dead {name}x",
+    "dead {name} {name}",
+    "foliage {name}x 1",
+    "foliage {name} -0.01",
+    "foliage {name} 0.001",
+    "foliage {name} 1 000",
+    "foliage {name}",
+    "branch {name} 1",
+    "branch {name} 1 on {name}",
+    "branch x 1 on x",
+    "branch x 1 on {name}x",
+    "branch x 1 no {name}",
+    "branch x 1 {name}",
+    "branch x 1 on {name} {name}",
+    "branch x on {name}",
+    "branch x {too_much}",
+    "season {@season - 1}",
+    "season {@season}.5",
+    "season {@season} {@season}",
+  ]
+}
+
+// A history with mistakes partway through. They are its slips, and any steps that are refused.
+pub data FaultyTrial { before: List<Step>, pick: u8, after: List<Step> }
+
+pub data FaultyRecord { text: Text, wrong_line: Int }
+
+// Returns the whole record once for each mistake, with just that one in it.
+pub fn FaultyTrial.records(self) -> List<FaultyRecord> {
+  var model = history(@before)
+  accepted = model.lines.size
+  for slip in model.slips(@pick) { model.write(slip) }
+  expect model.lines.size == accepted
+
+  for step in @after { model.take_step(step) }
+  model.mistakes.map(mistake => {
+    var lines = copy model.lines
+    lines.insert(mistake.number - 1, mistake.line)
+    FaultyRecord { text: lines.join("\n"), wrong_line: mistake.number }
+  })
+}
+
+test "a mistake anywhere in a history is an error at its line" (trial: FaultyTrial) {
+  for faulty in trial.records() {
+    expect record_file.read(faulty.text) fails :bad_line(faulty.wrong_line, _)
+  }
+}
+
 test "the dose, the excess and the verdict match a simple model" (trial: Trial) {
   outcome = trial.outcome()
-  plan = Plan { season: outcome.plan_season, cuts: outcome.cuts.map(at => "{at}") }
+  plan = Plan { season: outcome.plan_season, cuts: outcome.cuts }
   limits = Limits {
     per_season: Percent.units(outcome.season.limit),
     per_run: Percent.units(outcome.run.limit),
