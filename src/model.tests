@@ -1,9 +1,11 @@
 // Compares the library, driven through its file format, with a slow model that was written from
 // the spec and README.md. The model counts in whole hundredths, and calls none of the real code.
 // main.tests compares the command with it too.
+import unicode
 import ./amounts { Percent }
-import ./record { Limits, Plan }
+import ./record { Limits, Plan, Record }
 import ./record_file
+import ./tree { Condition }
 
 // A pick chooses among the branches that exist by then, so that most steps are valid.
 type Step =
@@ -357,4 +359,101 @@ test "the dose, the excess and the verdict match a simple model" (trial: Trial) 
   }
 
   expect assessment.fits() == outcome.fits()
+}
+
+type Reading = story(Model) | wrong_line(Int) | nothing
+
+const line_breaks: List<Text> = ["\r", "\u{b}", "\u{c}", "\u{85}", "\u{2028}", "\u{2029}"]
+
+// Whether a line has something to see on both sides of a line break.
+fn looks_like_two(line: Str) -> Bool {
+  var parted = Text(line)
+  for line_break in line_breaks { parted = parted.replace(line_break, "\n") }
+  parted.split('\n').filter(part => not unicode.trim(part).is_empty()).size > 1
+}
+
+fn words_in(line: Str) -> List<Text> {
+  var words = List<Text>()
+  for word in line.split_in(ascii_set(" \t\r\u{c}")) {
+    if word == "#" or (words.is_empty() and word.starts_with("#")) { break }
+    if word != "" { words.push(word) }
+  }
+
+  words
+}
+
+fn read_by_model(text: Str) -> Reading {
+  var model: Model? = none
+  for index, line in text.trim_prefix("\u{feff}").split('\n').list() {
+    if looks_like_two(line) { return :wrong_line(index + 1) }
+    words = words_in(line)
+    if words.is_empty() { continue }
+    if model is none and words[0] != "season" { return :wrong_line(index + 1) }
+    model = (model else Model { season: 0 }).after(words)
+    if model is none { return :wrong_line(index + 1) }
+  }
+
+  if model is some(finished) { :story(finished) } else { :nothing }
+}
+
+// Checks that the reader refuses the same line as the model, or else finds the same tree and past.
+pub fn expect_same_reading(text: Str) {
+  match read_by_model(text) {
+    :story(model) => model.expect_same_as(record_file.read(text))
+    :wrong_line(number) => expect record_file.read(text) fails :bad_line(number, _)
+    :nothing => expect record_file.read(text) fails :empty
+  }
+}
+
+fn Model.expect_same_as(self, record: Record) {
+  expect record.season == @season and record.tree.live_crown.units == @crown()
+  for wood in @wood {
+    condition: Condition = if wood.is_gone {
+      :removed
+    } else if wood.is_dead {
+      :dead
+    } else {
+      :alive
+    }
+
+    expect record.tree.condition_of(wood.name) == condition
+
+    var pruned = copy self
+    expect record.tree.foliage_taken_by([wood.name]).units == pruned.cut([wood.name])
+  }
+
+  // A run that reaches back to a past cut has to count it, and all the cuts since.
+  for first_season in @past.map(cut => cut.season) + [0] {
+    run_length = min(@season - first_season, Int.max_value() - 1) + 1
+    earlier = @past.filter(cut => @season - cut.season < run_length).sum(cut => cut.removed)
+    plan = Plan { season: @season, cuts: [] }
+    limits = Limits { per_season: 100, per_run: 100, run_length }
+    if @crown() + earlier > most_foliage {
+      expect record.assess(plan, limits) fails :too_much_foliage
+    } else {
+      expect record.assess(plan, limits).run.earlier.units == earlier
+    }
+  }
+}
+
+// What a slip of the hand, an editor or a bad copy might leave in a record.
+pub const stray_texts: List<Text> =
+  line_breaks + ["", "\n", " ", "\t", "\u{a0}", "\u{0}", "#", " # ", "x", "0", "9", "-", ".", "e"]
+
+data Damage { position: u16, bytes_lost: Few, stray: u8 }
+
+test "a damaged history is refused or read just as the model reads it" (
+  steps: List<Step>,
+  damages: List<Damage>,
+) {
+  lines = history(steps).lines
+  var bytes = copy lines.join(" # a note\n").bytes
+  expect_same_reading(bytes.utf8_lossy())
+  for damage in damages.first_items(3) {
+    // Small positions are the likeliest, so they count back from the generated steps at the end.
+    end = bytes.size - Int(damage.position) % bytes.size
+    stray = stray_texts[Int(damage.stray) % stray_texts.size]
+    bytes = concat([bytes[..max(end - damage.bytes_lost, 0)], stray, bytes[end..]])
+    expect_same_reading(bytes.utf8_lossy())
+  }
 }

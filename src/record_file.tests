@@ -1,3 +1,5 @@
+import ./model { expect_same_reading, stray_texts }
+
 const every_event = """
   #Oak by the gate
   season 2025
@@ -83,9 +85,21 @@ test "foliage is never rounded or guessed" {
       + "with up to 2 decimal places"
 }
 
-test "a damaged record is read or refused, without a panic" (position: u16, new_byte: u8?) {
+test "a damaged record is refused, or read just as the model reads it" (
+  position: u16,
+  new_byte: u8?,
+) {
   var input = copy every_event.bytes
   at = Int(position) % input.size
   if new_byte is some(byte) { input[at] = byte } else { input.truncate(at) }
-  _ = error_in(input.utf8_lossy())
+  expect_same_reading(input.utf8_lossy())
+}
+
+test "the reader and the model agree on a stray character at each place in a record" {
+  for at in 0..every_event.size {
+    for stray in stray_texts {
+      expect_same_reading("{every_event[..at]}{stray}{every_event[at..]}")
+      expect_same_reading("{every_event[..at]}{stray}{every_event[at + 1..]}")
+    }
+  }
 }
