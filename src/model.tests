@@ -14,6 +14,7 @@ type Step =
   | regrow(pick: u8, foliage: u8)
   | die(pick: u8)
   | cut(first: u8, second: u8?)
+  | cut_with_repeats(repeated: u8, times: u8, last: u8)
 
 type Few = Int where 0 <= it <= 3
 type Hundredths = Int where 0 <= it <= 10_000
@@ -129,6 +130,8 @@ fn Model.take_step(edit self, step: Step) {
     :regrow(pick, foliage) => "foliage {@pick(pick)} {foliage}e-2"
     :die(pick) => "dead {@pick(pick)}"
     :cut(first, second) => "cut {@pick(first)} {@pick(second else first)}"
+    :cut_with_repeats(repeated, times, last) =>
+      "cut {(@pick(repeated) + " ").repeat(times)}{@pick(last)}"
   })
 }
 
@@ -286,6 +289,7 @@ fn Model.slips(self, pick: u8) -> List<Text> {
     "cut {name}x",
     "cut {name} x",
     "cut x {name}",
+    "cut {(name + " ").repeat(300)}x",
     "cut {name},{name}",
     "cut {name} #{name}",
     "cut {@wood.size}",
