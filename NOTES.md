@@ -7,12 +7,17 @@
 - **Can a live shoot grow from dead wood?** We take it that it can't. When a branch dies, so does
   all that grows from it, and a new branch on dead wood is an error. A bare limb that still carries
   live shoots is a live branch with 0 foliage.
+- **Should regrowth be able to make up for dieback within a run?** Today it can. Dieback shrinks the
+  crown that a run is measured against, and regrowth restores it, though never past its size before
+  the run's first cut. Every cut still counts in full, but a plan that was refused after the dieback
+  may fit after the regrowth, and a cut made in between counts as a smaller share than it was then.
 
 ## Rules that must always hold
 1. Cutting a branch costs all the live foliage on it and on everything that grows from it, and no
    other foliage.
 2. Foliage is counted once. Cutting a limb and one of its offshoots costs the same as the limb alone.
-3. Dead wood, and branches that were removed earlier, add nothing to the dose or to the crown.
+3. Dead wood, and branches that were removed earlier, add nothing to the dose or to the crown. Nothing
+   grows on either, and neither comes back to life.
 4. A plan that takes live foliage fits exactly when, with the earlier cuts, it is within both the
    limit for the season and the limit for the run of seasons. Rounding never changes the verdict.
 5. A refused plan shows how far over the limit it is.

@@ -43,8 +43,8 @@ The dose is measured against the live crown as it was last recorded.
 Each limit applies to a total: the plan, and the earlier cuts in the same season or run. A run ends
 with the plan's season. The total is measured against the smaller of two crowns:
 
-- the live crown just before the first of those cuts that took live foliage, so that regrowth
-  doesn't dilute earlier cuts
+- the live crown just before the first of those cuts that took live foliage, so that growth past
+  that size doesn't dilute earlier cuts
 - today's live crown with those earlier cuts put back, so that foliage which has since died doesn't
   dilute new ones
 

@@ -52,6 +52,19 @@ test "regrowth lowers the dose, and leaves the run's total as it was" {
   expect assessment.dose == 2.5 and assessment.run.share == 42 and not assessment.fits()
 }
 
+// NOTES.md has an open question about this.
+test "regrowth can make up for dieback, but only as far as the crown before the run's first cut" {
+  var record = oak()
+  record.cut(["limb22"])
+  record.set_foliage("trunk", 0)
+  record.cut(["limb10"])
+  expect not record.assess(plan(2026, "limb5"), usual).fits()
+
+  record.set_foliage("trunk", 500)
+  regrown = record.assess(plan(2026, "limb5"), usual)
+  expect regrown.fits() and regrown.run.total == 37 and regrown.run.baseline == 100
+}
+
 test "dead wood can be cleared from a tree that's already over its limits" {
   var record = oak()
   record.cut(["limb22", "limb18", "limb15"])
