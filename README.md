@@ -73,19 +73,45 @@ test "a second year's pruning" {
 `record_file.read` makes a Record from text, and `report.report` words an assessment.
 
 ## What's proved, and what's tested
-Proved of the library, for every call that returns:
+The proofs cover every call that returns. Overflow and indexes that aren't proved safe are checked at
+run time.
+
+Proved of a Record and its tree:
 
 - A plan costs exactly the foliage on the named branches and on all that grows from them. Adding a
   cut never lowers the cost, and adding one inside a limb that's already going doesn't raise it.
-- A cut or a death leaves its limbs with no foliage and the other branches as they were. Dead wood
-  and removed branches never carry foliage.
+- A cut leaves its limbs removed. A death leaves its limb dead, apart from what was already removed.
+  A new branch or a new estimate is stored as given. None of these touches another branch.
+- Dead wood and removed branches carry no foliage, have no live offshoots and never come back to life.
+- A change is refused exactly when it names an unknown branch, reuses a name, grows something on dead
+  or removed wood, marks a removed branch dead, makes the crown too large to count, or goes back to
+  an earlier season. A refused change leaves the Record as it was.
+- Only `begin_season` changes the season, and it changes nothing else.
 - A recorded cut adds to the history exactly what the crown lost, and nothing else changes the history.
 - The dose, the totals, the excess foliage and the verdict are as described above.
-- Whatever the history, a plan that fits takes no more of today's crown than either limit.
+- Whatever the history, a plan that fits takes no more of today's crown than either limit, and the
+  share for its season or its run is never below its dose.
+- A refused plan has an excess above 0, both in foliage and in percentage points.
 - A plan gets no verdict exactly when it names an unknown branch, its season is past, or the foliage
   is too much to count.
 
-Only tested: reading the record and the command line, the report and its percentage points, the exit
-codes, which changes to a tree are refused, and that a Record passes growth, deaths and new seasons
-on unchanged. The tests compare generated histories with a separate model, and run the built command
-on a tree of a million branches. Overflow and indexes that aren't proved safe are checked at run time.
+Proved of the command, once its options and the record have been read:
+
+- It assesses that record, with the cuts, the season and the limits in those options.
+- The report ends with the excess over each limit that's broken, and then the verdict.
+- It prints that report and exits with 0 if the plan fits or 1 if it doesn't, unless the write fails.
+- If the record couldn't be read or the plan gets no verdict, it prints no report and exits with 2.
+
+Only tested: reading the record and the command line, the report's first lines and its table, and
+the wording of errors. So it's tested, and not proved, that a mistake in the record's text is an
+error and never a smaller dose. The tests use a separate model, which has a reader of its own:
+
+- On generated histories, the command's whole report and its exit code have to match the model's.
+- A wrong line that's put anywhere in such a history has to be refused, by its number.
+- A damaged record has to be refused at the same line as by the model, or give the same tree and
+  past cuts.
+
+A script runs the built command on a tree of a million branches, and on a full disk.
+
+A slip that leaves a valid record can't be caught. That includes a wrong number, another branch's
+name, a missing line, and an event that's typed inside a comment.
