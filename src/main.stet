@@ -42,6 +42,10 @@ fn run(options: Options) -> (Text, Bool) {
       and result.1 == found.fits()
   }
 
+  // A record that was read is always assessed, and an assessment is always reported.
+  claim after record_file.read(_) returned _ { Record.assess called }
+  claim succeeds == (Record.assess returned _)
+
   input = io.reader_or_stdin(options.file.path())
   text = input.read_all().into_text() else fail error.other("the record isn't UTF-8 text")
   record = record_file.read(text)
@@ -61,6 +65,12 @@ fn report_error(exit_code: u8, message: Str) -> u8 {
 }
 
 fn main() -> u8 {
+  claim before run(given) {
+    last cli.read<Options> returned parsed and identical(given, parsed)
+  }
+
+  claim after cli.read<Options>(_) returned _ { run called }
+
   // The exit code gives a verdict only once the whole report is out.
   claim every run(_) returned outcome {
     result == 3 or (io.printed() == outcome.0.bytes and result == if outcome.1 { 0 } else { 1 })
