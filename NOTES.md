@@ -16,8 +16,8 @@
 1. Cutting a branch costs all the live foliage on it and on everything that grows from it, and no
    other foliage.
 2. Foliage is counted once. Cutting a limb and one of its offshoots costs the same as the limb alone.
-3. Dead wood, and branches that were removed earlier, add nothing to the dose or to the crown. Nothing
-   grows on either, and neither comes back to life.
+3. Dead wood, and branches that were removed earlier, add nothing to the dose or to the crown.
+   Nothing grows on either, and neither comes back to life.
 4. A plan that takes live foliage fits exactly when, with the earlier cuts, it is within both the
    limit for the season and the limit for the run of seasons. Rounding never changes the verdict.
 5. A refused plan shows how far over the limit it is.
