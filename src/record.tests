@@ -65,6 +65,23 @@ test "regrowth can make up for dieback, but only as far as the crown before the 
   expect regrown.fits() and regrown.run.total == 37 and regrown.run.baseline == 100
 }
 
+test "a small cut in an earlier season doesn't excuse a heavy one after dieback" {
+  var record = oak()
+  record.add_branch("twig", 0.1, "trunk")
+  if each(false, true) { record.cut(["twig"]) }
+
+  record.begin_season(2026)
+  for limb in ["limb5", "limb10", "limb18", "limb22"] { record.mark_dead(limb) }
+  record.set_foliage("trunk", 5)
+  record.cut(["limb15"])  // That's three quarters of what was still alive.
+
+  record.begin_season(2027)
+  record.add_branch("shoots", 85, "trunk")
+  record.add_branch("sprout", 10, "trunk")
+  assessment = record.assess(plan(2027, "sprout"), usual)
+  expect not assessment.fits() and assessment.run.baseline == 20.1
+}
+
 test "dead wood can be cleared from a tree that's already over its limits" {
   var record = oak()
   record.cut(["limb22", "limb18", "limb15"])
