@@ -44,6 +44,9 @@ pub fn check_limit(
   // Nor does it make the plan's share look smaller than it is by itself.
   claim if succeeds { proposed.units * 10_000 <= result.share.units * crown.units }
 
+  // Neither regrowth nor an older cut excuses a heavy one.
+  claim if succeeds and not result.is_over() { spares_every_crown(recent, proposed, limit) }
+
   var uncut_crown: Foliage = crown
   for pruning in recent {
     uncut_crown = Foliage.of(uncut_crown + pruning.removed) else fail TreeError.too_much_foliage
@@ -69,6 +72,15 @@ pub fn check_limit(
 // Compares a share with a limit exactly. Both amounts are in hundredths.
 pub spec fn is_within_limit(taken: Int, crown: Int, limit: Limit) -> Bool {
   taken * 10_000 <= limit.units * crown
+}
+
+// Whether all that's taken from any of these cuts onward, with the plan, is within the limit for
+// the crown that stood before that cut.
+pub spec fn spares_every_crown(recent: [Pruning], proposed: Foliage, limit: Limit) -> Bool {
+  every at, pruning in recent {
+    taken_since = recent[at..].sum(later => later.removed) + proposed
+    is_within_limit(taken_since.units, pruning.crown_before.units, limit)
+  }
 }
 
 // What every number in a check means.

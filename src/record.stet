@@ -1,7 +1,9 @@
 // The library's way in. A Record follows one tree through the seasons, as it grows, dies back and
 // is pruned, and `assess` says whether a plan fits the user's limits.
 import ./amounts { Foliage, Percent, is_rounded_up_share, max_foliage, share_of }
-import ./limits { Limit, LimitCheck, Pruning, check_limit, is_right, is_within_limit }
+import ./limits {
+  Limit, LimitCheck, Pruning, check_limit, is_right, is_within_limit, spares_every_crown,
+}
 import ./tree { Tree }
 
 // Consecutive seasons have consecutive numbers, as years do.
@@ -144,6 +146,12 @@ pub fn Record.assess(self, plan: Plan, limits: Limits) -> Assessment {
 
   // Past pruning never shows a plan as milder than it is by itself.
   claim if succeeds { result.dose <= min(result.season.share, result.run.share) }
+
+  // Neither regrowth nor an older cut excuses a heavy one in the same season or run.
+  claim if succeeds and result.fits() and result.taken > 0 {
+    spares_every_crown(season_cuts, result.taken, limits.per_season)
+      and spares_every_crown(run_cuts, result.taken, limits.per_run)
+  }
 
   // A refusal always has an excess to show, and rounding never shows that as 0.
   claim if succeeds and not result.fits() { has_excess(result.season) or has_excess(result.run) }
