@@ -7,10 +7,9 @@
 - **Can a live shoot grow from dead wood?** We take it that it can't. When a branch dies, so does
   all that grows from it, and a new branch on dead wood is an error. A bare limb that still carries
   live shoots is a live branch with 0 foliage.
-- **Should regrowth be able to make up for dieback within a run?** Today it can. Dieback shrinks the
-  crown that a run is measured against, and regrowth restores it, though never past its size before
-  the run's first cut. Every cut still counts in full, but a plan that was refused after the dieback
-  may fit after the regrowth, and a cut made in between counts as a smaller share than it was then.
+- **Should regrowth be able to make up for dieback within a run?** Today it can, but only if nothing
+  live was cut in between, so a plan that was refused after dieback may fit after regrowth. Once a
+  cut is made on the smaller crown, the run is measured against that crown until the cut leaves it.
 
 ## Rules that must always hold
 1. Cutting a branch costs all the live foliage on it and on everything that grows from it, and no
@@ -21,8 +20,8 @@
 4. A plan that takes live foliage fits exactly when, with the earlier cuts, it is within both the
    limit for the season and the limit for the run of seasons. Rounding never changes the verdict.
 5. A refused plan shows how far over the limit it is.
-6. Past pruning never makes a plan look milder than it is by itself, and regrowth never writes off
-   a cut that is still in the run.
+6. Past pruning never makes a plan look milder than it is by itself, and neither regrowth nor an
+   older cut excuses a cut that is still in the run.
 7. A mistake in the input, such as a misspelled branch, is an error, and never a smaller dose.
 
 ## Other rules that a user would notice

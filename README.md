@@ -41,12 +41,12 @@ LF or CR LF. Any other line break in the middle of one, such as a lone carriage 
 The dose is measured against the live crown as it was last recorded.
 
 Each limit applies to a total: the plan, and the earlier cuts in the same season or run. A run ends
-with the plan's season. The total is measured against the smaller of two crowns:
+with the plan's season. The total is measured against the smallest of these crowns:
 
-- the live crown just before the first of those cuts that took live foliage, so that growth past
-  that size doesn't dilute earlier cuts
-- today's live crown with those earlier cuts put back, so that foliage which has since died doesn't
-  dilute new ones
+- the live crown just before each of those earlier cuts that took live foliage, with the ones before
+  it put back, so that regrowth doesn't dilute a cut
+- today's live crown with all those earlier cuts put back, so that foliage which has since died
+  doesn't dilute new ones
 
 A total that lands exactly on a limit is within it. The comparison is exact, and the percentages
 that you see are rounded up. A plan that takes no live foliage always fits.
@@ -91,6 +91,8 @@ Proved of a Record and its tree:
 - The dose, the totals, the excess foliage and the verdict are as described above.
 - Whatever the history, a plan that fits takes no more of today's crown than either limit, and the
   share for its season or its run is never below its dose.
+- If a plan that takes live foliage fits, then all that's taken from any cut in the season or the run
+  onward is within that limit for the crown that stood before the cut.
 - A refused plan has an excess above 0, both in foliage and in percentage points.
 - A plan gets no verdict exactly when it names an unknown branch, its season is past, or the foliage
   is too much to count.

@@ -47,21 +47,20 @@ pub fn check_limit(
   // Neither regrowth nor an older cut excuses a heavy one.
   claim if succeeds and not result.is_over() { spares_every_crown(recent, proposed, limit) }
 
-  var uncut_crown: Foliage = crown
-  for pruning in recent {
-    uncut_crown = Foliage.of(uncut_crown + pruning.removed) else fail TreeError.too_much_foliage
+  // The baseline is the smallest that the crown has been, at any of the cuts or today, with the
+  // cuts before then put back. So regrowth can't dilute an earlier cut, and foliage that has died
+  // can't dilute a later one.
+  var earlier: Foliage = 0, smallest_crown: Foliage = max_foliage
+  for at, pruning in recent {
+    invariant earlier == recent[..at].sum(done => done.removed) and crown + earlier <= max_foliage
+
+    smallest_crown = min(smallest_crown, pruning.crown_before + earlier)
+    if crown + earlier + pruning.removed > max_foliage { fail TreeError.too_much_foliage }
+    earlier += pruning.removed
   }
 
-  earlier = uncut_crown - crown
+  baseline = min(smallest_crown, crown + earlier)
   total = earlier + proposed
-
-  // Taking the smaller one means that regrowth can't dilute the earlier cuts, and that foliage
-  // which has since died can't dilute the new ones. With neither, the two are equal.
-  baseline = if recent.first() is some(first) {
-    min(first.crown_before, uncut_crown)
-  } else {
-    crown
-  }
 
   // Totals are whole hundredths, so rounding this down doesn't change which of them are within it.
   allowed = baseline.mul_div(limit.units, 10_000, :floor) else never
@@ -83,6 +82,17 @@ pub spec fn spares_every_crown(recent: [Pruning], proposed: Foliage, limit: Limi
   }
 }
 
+// The smallest crown that any of these cuts was made on, with the cuts before it put back.
+spec fn smallest_uncut_crown(recent: [Pruning]) -> Amount {
+  claim every at, pruning in recent {
+    result <= pruning.crown_before + recent[..at].sum(other => other.removed)
+  }
+
+  last = recent.last() else return max_foliage
+  before = recent[..recent.size - 1]
+  min(smallest_uncut_crown(before), last.crown_before + before.sum(other => other.removed))
+}
+
 // What every number in a check means.
 pub spec fn is_right(
   check: LimitCheck,
@@ -92,14 +102,13 @@ pub spec fn is_right(
   limit: Limit,
 ) -> Bool {
   earlier = recent.sum(pruning => pruning.removed)
-  crown_at_first_cut = if recent.is_empty() { crown } else { recent[0].crown_before }
   total = check.total.units
   baseline = check.baseline.units
 
   check.limit == limit
     and check.earlier == earlier
     and check.total == earlier + proposed
-    and check.baseline == min(crown_at_first_cut, crown + earlier)
+    and check.baseline == min(smallest_uncut_crown(recent), crown + earlier)
     and is_rounded_up_share(check.share, total, baseline)
     and is_within_limit(check.allowed.units, baseline, limit)
     and not is_within_limit(check.allowed.units + 1, baseline, limit)

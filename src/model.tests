@@ -195,7 +195,11 @@ fn Model.figures(self, period: Str, seasons: [Int], taken: Int, choice: LimitCho
   recent = @past.filter(cut => seasons.has(cut.season))
   earlier = recent.sum(cut => cut.removed)
   total = earlier + taken
-  baseline = min(recent.first()?.crown_before else @crown(), @crown() + earlier)
+  uncut_crowns = List.filled_by(
+    recent.size,
+    at => recent[at].crown_before + recent[..at].sum(cut => cut.removed),
+  )
+  baseline = min(uncut_crowns.min() else @crown(), @crown() + earlier)
   limit = match choice {
     :fixed(limit) => limit
     :just_enough => min(share(total, baseline), 10_000)

@@ -57,12 +57,23 @@ test "regrowth can make up for dieback, but only as far as the crown before the 
   var record = oak()
   record.cut(["limb22"])
   record.set_foliage("trunk", 0)
+  expect not record.assess(plan(2026, "limb15"), usual).fits()
+
+  record.set_foliage("trunk", 500)
+  regrown = record.assess(plan(2026, "limb15"), usual)
+  expect regrown.fits() and regrown.run.total == 37 and regrown.run.baseline == 100
+}
+
+test "regrowth doesn't dilute a cut that was made after dieback" {
+  var record = oak()
+  record.cut(["limb22"])
+  record.set_foliage("trunk", 0)
   record.cut(["limb10"])
   expect not record.assess(plan(2026, "limb5"), usual).fits()
 
   record.set_foliage("trunk", 500)
   regrown = record.assess(plan(2026, "limb5"), usual)
-  expect regrown.fits() and regrown.run.total == 37 and regrown.run.baseline == 100
+  expect not regrown.fits() and regrown.run.total == 37 and regrown.run.baseline == 70
 }
 
 test "a small cut in an earlier season doesn't excuse a heavy one after dieback" {
