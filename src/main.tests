@@ -91,6 +91,17 @@ test "a limit that's missing or out of range is refused" with scenarios {
   })
 }
 
+test "an option that's given twice is an error, whichever value comes last" with scenarios {
+  option = each("--run-limit", "--run-length", "--season", "--season-limit")
+  with_tool(() => {
+    value = if option == "--season" { 2030 } else if option == "--run-length" { 1 } else { 90 }
+    for arguments in ["{usual} {option} {value}", "{option}={value} {usual}"] {
+      expect run_command("oak north sprout {arguments}")
+        == wrong_input("{option} was given twice (see --help)")
+    }
+  })
+}
+
 test "a reader that goes away ends the tool with 141" with scenarios {
   with_tool(() => {
     process = start_command("oak {usual}")
