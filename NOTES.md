@@ -26,6 +26,7 @@
 
 ## Other rules that a user would notice
 - Limits have no defaults, and run from 0 to 100%, with up to two decimal places.
+- An option that is given twice is an error, even with the same value.
 - Seasons are whole numbers from 0 and never go backward, in the record or from it to the plan. A
   season with nothing recorded still counts toward a run's length.
 - Past cuts are taken as fact, even if they broke a limit.

@@ -81,7 +81,7 @@ fn main() -> u8 {
   // Wrong input gets no dose.
   claim if run failed { result == 2 and io.printed() == [] }
 
-  options = cli.read<Options>("dose") catch e { return cli.report(e) }
+  options = cli.read<Options>("dose", reject_repeats: true) catch e { return cli.report(e) }
   (text, fits) = run(options) catch e { return report_error(2, "{e}") }
   io.with_stdout(add => add(text)) catch e {
     return report_error(3, "the report is incomplete: {e}")
