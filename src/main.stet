@@ -65,6 +65,8 @@ fn report_error(exit_code: u8, message: Str) -> u8 {
 }
 
 fn main() -> u8 {
+  // There's no way out that skips the command line, or that skips the plan once that's been read.
+  claim cli.read<Options> called
   claim before run(given) {
     last cli.read<Options> returned parsed and identical(given, parsed)
   }
