@@ -3,12 +3,15 @@
 set -eu
 
 # Assesses the cuts that follow a file and an exit code, and saves the report in the file out.
+# No record here takes much over a second, so the time limit (exit code 124) only stops work that
+# grows faster than the record does.
 assess() {
   file=$1
   expected_code=$2
   shift 2
   code=0
-  "$PROGRAM" "$file" "$@" --season 3 --season-limit 25 --run-limit 40 --run-length 3 > out || code=$?
+  timeout 30 "$PROGRAM" "$file" "$@" --season 3 --season-limit 25 --run-limit 40 --run-length 3 \
+    > out || code=$?
   [ "$code" = "$expected_code" ] || { echo "$file $*: exit code $code, not $expected_code"; exit 1; }
 }
 
@@ -26,20 +29,20 @@ expect_text 'Dose: 25.00% of the live crown (250000.00 of 1000000.00)'
 assess deep 1 b750000
 expect_text 'Over the limit for season 3 by 1.00 of foliage'
 
-# 10,000 twigs on one trunk, of which 4,000 were cut one at a time.
+# A million twigs on one trunk, of which 400,000 were cut one at a time.
 awk 'BEGIN {
   print "season 1\nbranch trunk 0"
-  for (i = 1; i <= 10000; i++) print "branch t" i " 0.5 on trunk"
-  for (i = 1; i <= 4000; i++) print "cut t" i
+  for (i = 1; i <= 1000000; i++) print "branch t" i " 0.5 on trunk"
+  for (i = 1; i <= 400000; i++) print "cut t" i
 }' > wide
-assess wide 0 t4000
-expect_text 't4000 was removed earlier'
-assess wide 1 t4001
+assess wide 0 t400000
+expect_text 't400000 was removed earlier'
+assess wide 1 t400001
 expect_text 'Over the limit for run 1-3 by 0.50 of foliage'
 
 # A report that couldn't be written gives no verdict, whether or not the plan fits.
 if [ -w /dev/full ]; then
   ln -sf /dev/full out
-  assess wide 3 t4000
-  assess wide 3 t4001
+  assess wide 3 t400000
+  assess wide 3 t400001
 fi
