@@ -40,6 +40,24 @@ expect_text 't400000 was removed earlier'
 assess wide 1 t400001
 expect_text 'Over the limit for run 1-3 by 0.50 of foliage'
 
+# Whatever the tree's shape, and in whatever order it's lost, a record is read in proportion to its
+# length. Each of these has as many events as branches, and only the stem named last survives.
+for parent in '1' 'i - 1' 'int(i * 0.5)'; do
+  for event in cut dead; do
+    for victim in 'i' 'size + 1 - i' '1'; do
+      awk -v size=300000 -v event="$event" 'BEGIN {
+        print "season 1\nbranch b1 1"
+        for (i = 2; i <= size; i++) print "branch b" i " 1 on b" ('"$parent"')
+        print "branch last 7"
+        for (i = 1; i <= size; i++) print event " b" ('"$victim"')
+      }' > "on $parent, $event $victim"
+      assess "on $parent, $event $victim" 1 last
+      expect_text 'Dose: 100.00% of the live crown (7.00 of 7.00)'
+      rm "on $parent, $event $victim"
+    done
+  done
+done
+
 # A report that couldn't be written gives no verdict, whether or not the plan fits.
 if [ -w /dev/full ]; then
   ln -sf /dev/full out
