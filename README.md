@@ -113,7 +113,8 @@ error and never a smaller dose. The tests use a separate model, which has a read
 - A damaged record has to be refused at the same line as by the model, or give the same tree and
   past cuts.
 
-A script runs the built command on a tree of a million branches, and on a full disk.
+A script runs the built command on trees of a million branches, on long records against a time limit,
+and on a full disk.
 
 A slip that leaves a valid record can't be caught. That includes a wrong number, another branch's
 name, a missing line, and an event that's typed inside a comment.

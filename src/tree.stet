@@ -31,12 +31,15 @@ type Branch { name: Text, parent: Size?, condition: Condition, foliage: Foliage 
 pub type Tree {
   branches: List<Branch>,
   positions: Map<Text, Size>,
+  offshoots: List<List<Size>>,  // for each branch, the positions of those that grow right from it
   pub readonly live_crown: Foliage,
 }
   // A parent comes before its offshoots, so there are no cycles, and one pass finds a whole limb.
   claim every at, branch in @branches {
     if branch.parent is some(parent) { parent < at }
   }
+  // A branch's offshoots are exactly the branches that have it as their parent.
+  claim lists_offshoots(@offshoots, @branches)
   // Each name stands for exactly one branch.
   claim every name, at in @positions { at < @branches.size and @branches[at].name == name }
   claim every at, branch in @branches { @positions.get(branch.name) == at }
@@ -57,6 +60,16 @@ pub type Tree {
         and is_as_far_gone(@branches[at].condition, branch.condition)
     }
   }
+
+spec fn lists_offshoots(offshoots: [List<Size>], branches: [Branch]) -> Bool {
+  offshoots.size == branches.size
+    and (every at, branch in branches {
+      if branch.parent is some(parent) { parent < at and offshoots[parent].has(at) }
+    })
+    and every parent, listed in offshoots {
+      every at in listed { at < branches.size and branches[at].parent == parent }
+    }
+}
 
 // Wood only goes one way: from alive to dead, and from either to removed.
 spec fn is_as_far_gone(condition: Condition, other: Condition) -> Bool {
@@ -159,7 +172,7 @@ pub spec fn Tree.can_mark_dead(self, name: Str) -> Bool {
 pub fn Tree.new() -> Tree {
   claim result.has_no_branches()
 
-  Tree { branches: [], positions: Map(), live_crown: 0 }
+  Tree { branches: [], positions: Map(), offshoots: [], live_crown: 0 }
 }
 
 // Adds a live branch. With no parent, it's a stem that grows from the ground.
@@ -172,6 +185,8 @@ pub fn Tree.add_branch(edit self, name: Str, foliage: Foliage, parent: Str? = no
   parent_at: Size? = if parent is some(parent_name) { @live_position_of(parent_name) } else { none }
   @live_crown = Foliage.of(@live_crown + foliage) else fail TreeError.too_much_foliage
   @positions[name] = @branches.size
+  if parent_at is some(at) { @offshoots[at].push(@branches.size) }
+  @offshoots.push([])
   @branches.push(Branch { name, parent: parent_at, condition: :alive, foliage })
 }
 
@@ -243,6 +258,15 @@ fn Tree.position_of(self, name: Str) -> Size {
   @positions.get(name) else fail TreeError.unknown_branch(name)
 }
 
+fn Tree.positions_of(self, names: [Text]) -> List<Size> {
+  claim fails == names.any(name => not @positions.has(name))
+  claim if succeeds {
+    result.size == names.size and every at, name in names { @positions.get(name) == result[at] }
+  }
+
+  names.map(name => @position_of(name))
+}
+
 fn Tree.live_position_of(self, name: Str) -> Size {
   at = @position_of(name)
   match @branches[at].condition {
@@ -253,21 +277,112 @@ fn Tree.live_position_of(self, name: Str) -> Size {
 }
 
 // Takes all the foliage off the named limbs, and returns how much that was. What's left of them
-// gets the new condition.
+// gets the new condition. It doesn't walk wood that's already as far gone, so a whole record's cuts
+// and deaths walk each branch at most twice.
 fn Tree.strip_limbs(edit self, names: [Text], condition: Condition) -> Foliage {
   require condition != :alive
+  spec before = old @branches
 
-  lost = @foliage_taken_by(names)
-  is_stripped = @mark_limbs(names)
-  for at in 0..@branches.size {
-    if not is_stripped[at] { continue }
-    edit branch = @branches[at]
-    branch.foliage = 0
-    if branch.condition != :removed { branch.condition = condition }
+  claim fails == names.any(name => not (old @positions).has(name))
+  claim if fails { identical(self, old self) }
+  claim if succeeds {
+    @branches.size == before.size and every at, branch in before {
+      @branches[at]
+        == if is_within(before, at, names) { stripped(branch, condition) } else { branch }
+    }
   }
 
-  @live_crown -= lost
-  lost
+  claim if succeeds {
+    result == foliage_within(before, names) and @live_crown == old @live_crown - result
+  }
+
+  var pending = @positions_of(names)
+  crown_before = @live_crown
+  while pending.pop() is some(at) {
+    invariant @live_crown == @branches.sum(branch => branch.foliage) and @live_crown <= crown_before
+    invariant every next in pending { next < before.size and is_within(before, next, names) }
+
+    // Only the named limbs have changed.
+    invariant @branches.size == before.size and every other, branch in before {
+      @branches[other] == branch
+        or (is_within(before, other, names) and @branches[other] == stripped(branch, condition))
+    }
+
+    // Nothing that has to go is forgotten.
+    invariant every other, branch in before {
+      if must_go(@branches, branch, names, condition) {
+        is_as_far_gone(@branches[other].condition, condition) or pending.has(other)
+      }
+    }
+
+    edit branch = @branches[at]
+    if branch.condition == condition or branch.condition == :removed { continue }
+    @live_crown -= branch.foliage
+    branch.foliage = 0
+    branch.condition = condition
+    pending.extend(@offshoots[at])
+  }
+
+  prove every at in 0..before.size {
+    if is_within(before, at, names) { is_as_far_gone(@branches[at].condition, condition) }
+  } by {
+    whole_limbs_go(before, @branches, names, condition, at)
+  }
+
+  proof crown_loses_limbs(before, @branches, names, before.size)
+
+  crown_before - @live_crown
+}
+
+spec fn stripped(branch: Branch, condition: Condition) -> Branch {
+  Branch {
+    ..branch,
+    foliage: 0,
+    condition: if branch.condition == :removed { :removed } else { condition },
+  }
+}
+
+// Whether a branch is named, or its parent has already gone.
+spec fn must_go(branches: [Branch], branch: Branch, names: [Text], condition: Condition) -> Bool {
+  names.has(branch.name)
+    or (branch.parent is some(parent)
+      and parent < branches.size
+      and is_as_far_gone(branches[parent].condition, condition))
+}
+
+proof fn whole_limbs_go(
+  before: [Branch],
+  after: [Branch],
+  names: [Text],
+  condition: Condition,
+  at: Size,
+) {
+  require at < before.size and after.size == before.size
+  require every other, branch in before {
+    if must_go(after, branch, names, condition) {
+      is_as_far_gone(after[other].condition, condition)
+    }
+  }
+
+  decreases at
+  claim if is_within(before, at, names) { is_as_far_gone(after[at].condition, condition) }
+
+  if before[at].parent is some(parent) and parent < at {
+    whole_limbs_go(before, after, names, condition, parent)
+  }
+}
+
+proof fn crown_loses_limbs(before: [Branch], after: [Branch], names: [Text], count: Size) {
+  require count <= before.size and after.size == before.size
+  require every at, branch in before {
+    after[at].foliage == branch.foliage - counted_foliage(before, at, names)
+  }
+
+  decreases count
+  claim before[..count].sum(branch => branch.foliage) - after[..count].sum(branch => branch.foliage)
+    == range_list(0, count).sum(at => counted_foliage(before, at, names))
+
+  if count > 0 { crown_loses_limbs(before, after, names, count - 1) }
 }
 
 // Says for each branch whether it's one of those named, or grows from one of them.
