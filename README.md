@@ -55,7 +55,7 @@ that you see are rounded up. A plan that takes no live foliage always fits.
 [src/record.stet](src/record.stet) is the way in, and uses no files.
 
 ```stet
-import ./record { Limits, Plan, Record }
+import arbor/dose { Limits, Plan, Record }
 
 test "a second year's pruning" {
   var oak = Record.new(2026)
