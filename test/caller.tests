@@ -1,0 +1,46 @@
+// These tests see only what another project would, and use all that README.md offers it.
+import dose { Assessment, LimitCheck, Limits, Plan, ReadError, Record, SeasonIsPast, TreeError }
+
+const limits = Limits { per_season: 25, per_run: 35, run_length: 3 }
+
+const oak = """
+  season 2026
+  branch trunk 50
+  branch north 25 on trunk
+  branch south 15 on trunk
+  branch stub 4 on trunk
+  dead stub
+  foliage trunk 60
+  cut north
+  season 2027
+  """
+
+test "a caller can keep a record, assess a plan and word the report" {
+  var record = Record.new(2026)
+  record.add_branch("trunk", 50)
+  record.add_branch("north", 25, "trunk")
+  record.add_branch("south", 15, "trunk")
+  record.add_branch("stub", 4, "trunk")
+  record.mark_dead("stub")
+  record.set_foliage("trunk", 60)
+  record.cut(["north"])
+  record.begin_season(2027)
+  expect record.tree.live_crown == 75 and record.tree.condition_of("stub") == :dead
+
+  plan = Plan { season: 2027, cuts: ["south"] }
+  assessment: Assessment = record.assess(plan, limits)
+  run: LimitCheck = assessment.run
+  expect not assessment.fits() and run.excess == 5 and run.excess_share() == 5
+  expect dose.read_record(oak).assess(plan, limits) == assessment
+  expect dose.report(record.tree, plan, limits, assessment)
+    .ends_with("REFUSED: the plan doesn't fit the limits.\n")
+}
+
+test "a caller can tell the failures apart" {
+  record = dose.read_record(oak)
+  expect record.assess(Plan { season: 2027, cuts: ["nroth"] }, limits)
+    fails TreeError.unknown_branch("nroth")
+  expect record.assess(Plan { season: 2026, cuts: [] }, limits)
+    fails SeasonIsPast { season: 2026, latest: 2027 }
+  expect dose.read_record("") fails ReadError.empty
+}
