@@ -52,7 +52,8 @@ A total that lands exactly on a limit is within it. The comparison is exact, and
 that you see are rounded up. A plan that takes no live foliage always fits.
 
 ## The library
-[src/record.stet](src/record.stet) is the way in, and uses no files.
+Add it to your Stet project with `stet add DIR arbor/dose`, where DIR is this folder and `arbor` is
+any scope that you like. [dose.stet](dose.stet) lists what it offers. It uses no files.
 
 ```stet
 import arbor/dose { Limits, Plan, Record }
@@ -70,7 +71,7 @@ test "a second year's pruning" {
 }
 ```
 
-`record_file.read` makes a Record from text, and `report.report` words an assessment.
+`dose.read_record` makes a Record from text, and `dose.report` words an assessment.
 
 ## What's proved, and what's tested
 The proofs cover every call that returns. Overflow and indexes that aren't proved safe are checked at
@@ -114,7 +115,7 @@ error and never a smaller dose. The tests use a separate model, which has a read
   past cuts.
 
 A script runs the built command on trees of a million branches, on long records against a time limit,
-and on a full disk.
+and on a full disk. Another adds the library to a new project, and runs the example above.
 
 A slip that leaves a valid record can't be caught. That includes a wrong number, another branch's
 name, a missing line, and an event that's typed inside a comment.

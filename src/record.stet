@@ -1,10 +1,10 @@
-// The library's way in. A Record follows one tree through the seasons, as it grows, dies back and
-// is pruned, and `assess` says whether a plan fits the user's limits.
+// A Record follows one tree through the seasons, as it grows, dies back and is pruned, and `assess`
+// says whether a plan fits the user's limits.
 import ./amounts { Foliage, Percent, is_rounded_up_share, max_foliage, share_of }
 import ./limits {
   Limit, LimitCheck, Pruning, check_limit, is_right, is_within_limit, spares_every_crown,
 }
-import ./tree { Tree }
+import ./tree { Tree, TreeError }
 
 // Consecutive seasons have consecutive numbers, as years do.
 pub type Season = Int where it >= 0
@@ -57,7 +57,7 @@ pub fn Record.new(season: Season) -> Record {
 
 // What's recorded from now on happens in this season. Seasons with nothing to record can be
 // skipped.
-pub fn Record.begin_season(edit self, season: Season) {
+pub fn Record.begin_season(edit self, season: Season) fails SeasonIsPast {
   claim succeeds == (season >= old @season)
   claim if succeeds { @season == season and identical(@tree, old @tree) }
 
@@ -66,7 +66,8 @@ pub fn Record.begin_season(edit self, season: Season) {
 }
 
 // Adds a live branch, which may be new growth. With no parent, it's a stem from the ground.
-pub fn Record.add_branch(edit self, name: Str, foliage: Foliage, parent: Str? = none) {
+pub fn Record.add_branch(edit self, name: Str, foliage: Foliage, parent: Str? = none)
+    fails TreeError {
   claim succeeds == (old @tree).can_add_branch(name, foliage, parent)
   claim if succeeds { @tree.follows_new_branch(old @tree, name, foliage, parent) }
 
@@ -74,7 +75,7 @@ pub fn Record.add_branch(edit self, name: Str, foliage: Foliage, parent: Str? = 
 }
 
 // Replaces the estimate of the foliage that a live branch carries directly, as after regrowth.
-pub fn Record.set_foliage(edit self, name: Str, foliage: Foliage) {
+pub fn Record.set_foliage(edit self, name: Str, foliage: Foliage) fails TreeError {
   claim succeeds == (old @tree).can_set_foliage(name, foliage)
   claim if succeeds { @tree.follows_new_estimate(old @tree, name, foliage) }
 
@@ -82,7 +83,7 @@ pub fn Record.set_foliage(edit self, name: Str, foliage: Foliage) {
 }
 
 // Marks a branch, and all that grows from it, as dead wood.
-pub fn Record.mark_dead(edit self, name: Str) {
+pub fn Record.mark_dead(edit self, name: Str) fails TreeError {
   claim succeeds == (old @tree).can_mark_dead(name)
   claim if succeeds { @tree.follows_death(old @tree, name) }
 
@@ -90,7 +91,7 @@ pub fn Record.mark_dead(edit self, name: Str) {
 }
 
 // Records cuts that were really made, whether or not they were within any limit.
-pub fn Record.cut(edit self, cuts: [Text]) {
+pub fn Record.cut(edit self, cuts: [Text]) fails TreeError {
   claim succeeds == cuts.all(name => (old @tree).has_branch(name))
   claim if succeeds { @tree.follows_cut(old @tree, cuts) }
   claim if succeeds {
@@ -118,7 +119,8 @@ pub fn Record.cut(edit self, cuts: [Text]) {
 
 // Works out a plan's dose and checks it against the limits. The tree is taken to be as it was last
 // recorded, even if the plan is for a later season.
-pub fn Record.assess(self, plan: Plan, limits: Limits) -> Assessment {
+pub fn Record.assess(self, plan: Plan, limits: Limits) -> Assessment
+    fails SeasonIsPast | TreeError {
   spec season_cuts = @prunings_in_run(plan.season, 1)
   spec run_cuts = @prunings_in_run(plan.season, limits.run_length)
 

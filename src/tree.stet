@@ -176,7 +176,8 @@ pub fn Tree.new() -> Tree {
 }
 
 // Adds a live branch. With no parent, it's a stem that grows from the ground.
-pub fn Tree.add_branch(edit self, name: Str, foliage: Foliage, parent: Str? = none) {
+pub fn Tree.add_branch(edit self, name: Str, foliage: Foliage, parent: Str? = none)
+    fails TreeError {
   claim succeeds == (old self).can_add_branch(name, foliage, parent)
   claim if fails { identical(self, old self) }
   claim if succeeds { @follows_new_branch(old self, name, foliage, parent) }
@@ -191,7 +192,7 @@ pub fn Tree.add_branch(edit self, name: Str, foliage: Foliage, parent: Str? = no
 }
 
 // Replaces the estimate of the foliage that a live branch carries directly, as after regrowth.
-pub fn Tree.set_foliage(edit self, name: Str, foliage: Foliage) {
+pub fn Tree.set_foliage(edit self, name: Str, foliage: Foliage) fails TreeError {
   claim succeeds == (old self).can_set_foliage(name, foliage)
   claim if fails { identical(self, old self) }
   claim if succeeds { @follows_new_estimate(old self, name, foliage) }
@@ -203,7 +204,7 @@ pub fn Tree.set_foliage(edit self, name: Str, foliage: Foliage) {
 }
 
 // Marks a branch, and all that grows from it, as dead wood.
-pub fn Tree.mark_dead(edit self, name: Str) {
+pub fn Tree.mark_dead(edit self, name: Str) fails TreeError {
   claim succeeds == (old self).can_mark_dead(name)
   claim if fails { identical(self, old self) }
   claim if succeeds { @follows_death(old self, name) }
@@ -213,7 +214,7 @@ pub fn Tree.mark_dead(edit self, name: Str) {
 }
 
 // Removes these branches and all that grows from them, and returns the live foliage that went.
-pub fn Tree.cut(edit self, cuts: [Text]) -> Foliage {
+pub fn Tree.cut(edit self, cuts: [Text]) -> Foliage fails TreeError {
   claim fails == cuts.any(name => not (old @positions).has(name))
   claim if fails { identical(self, old self) }
   claim if succeeds {
@@ -229,7 +230,7 @@ pub spec fn Tree.foliage_of_limbs(self, names: [Text]) -> Amount {
   foliage_within(@branches, names)
 }
 
-pub fn Tree.condition_of(self, name: Str) -> Condition {
+pub fn Tree.condition_of(self, name: Str) -> Condition fails TreeError {
   claim succeeds == @has_branch(name)
   claim if succeeds { @branch_is(name, result) }
 
@@ -237,7 +238,7 @@ pub fn Tree.condition_of(self, name: Str) -> Condition {
 }
 
 // Returns the live foliage that these cuts would take, and changes nothing.
-pub fn Tree.foliage_taken_by(self, cuts: [Text]) -> Foliage {
+pub fn Tree.foliage_taken_by(self, cuts: [Text]) -> Foliage fails TreeError {
   claim fails == cuts.any(name => not @positions.has(name))
   claim if succeeds {
     result == foliage_within(@branches, cuts) and result <= @live_crown

@@ -38,9 +38,14 @@ test "a caller can keep a record, assess a plan and word the report" {
 
 test "a caller can tell the failures apart" {
   record = dose.read_record(oak)
-  expect record.assess(Plan { season: 2027, cuts: ["nroth"] }, limits)
-    fails TreeError.unknown_branch("nroth")
-  expect record.assess(Plan { season: 2026, cuts: [] }, limits)
-    fails SeasonIsPast { season: 2026, latest: 2027 }
+  expect record.assess(
+    Plan { season: 2027, cuts: ["nroth"] },
+    limits,
+  ) fails TreeError.unknown_branch("nroth")
+  expect record.assess(Plan { season: 2026, cuts: [] }, limits) fails SeasonIsPast {
+    season: 2026,
+    latest: 2027,
+  }
+
   expect dose.read_record("") fails ReadError.empty
 }

@@ -1,0 +1,40 @@
+// Works out how much of a tree's live crown proposed cuts would remove, and checks that against
+// limits for one season and for a run of seasons. Start with a Record.
+
+pub module
+
+import ./src/amounts
+import ./src/limits
+import ./src/record
+import ./src/record_file
+import ./src/report as wording
+import ./src/tree
+
+pub type Record = record.Record
+pub type Plan = record.Plan
+pub type Limits = record.Limits
+pub type Assessment = record.Assessment
+pub type LimitCheck = limits.LimitCheck
+pub type Tree = tree.Tree
+pub type Condition = tree.Condition
+
+pub type Amount = amounts.Amount
+pub type Foliage = amounts.Foliage
+pub type Percent = amounts.Percent
+pub type Limit = limits.Limit
+pub type Season = record.Season
+pub type RunLength = record.RunLength
+
+pub type TreeError = tree.TreeError
+pub type SeasonIsPast = record.SeasonIsPast
+pub type ReadError = record_file.ReadError
+
+// Reads a Record from text in the format that README.md describes.
+pub fn read_record(text: Str) -> Record fails ReadError { record_file.read(text) }
+
+// Words an assessment as the command does. It has to be the one for this plan, on this tree and
+// under these limits.
+pub fn report(tree: Tree, plan: Plan, limits: Limits, assessment: Assessment) -> Text
+    fails TreeError {
+  wording.report(tree, plan, limits, assessment)
+}
