@@ -9,7 +9,12 @@
   live shoots is a live branch with 0 foliage.
 - **Should regrowth be able to make up for dieback within a run?** Today it can, but only if nothing
   live was cut in between, so a plan that was refused after dieback may fit after regrowth. Once a
-  cut is made on the smaller crown, the run is measured against that crown until the cut leaves it.
+  cut is made on the smaller crown, regrowth doesn't help until that cut has left the run.
+- **Should a plan with no cuts be an error?** Today it fits, and the report shows where the tree
+  stands. But a script that loses its branch names, as a shell does with an unquoted `#12`, also
+  gets exit code 0.
+- **Should a plan long after the record's last season be questioned?** Today any later season is
+  taken as meant, so `--season 20277` for 2027 counts no past cuts, and a refused plan may fit.
 
 ## Rules that must always hold
 1. Cutting a branch costs all the live foliage on it and on everything that grows from it, and no
@@ -27,6 +32,7 @@
 ## Other rules that a user would notice
 - Limits have no defaults, and run from 0 to 100%, with up to two decimal places.
 - An option that is given twice is an error, even with the same value.
+- A point in a number is always the decimal point. `1.500` is 1.5, and `1.5e3` is 1500.
 - Seasons are whole numbers from 0 and never go backward, in the record or from it to the plan. A
   season with nothing recorded still counts toward a run's length.
 - Past cuts are taken as fact, even if they broke a limit.

@@ -20,6 +20,9 @@ to cut, and your limits:
 It exits with 0 if the plan fits, 1 if it's refused, 2 if the input is wrong, and 3 if the report
 couldn't be written. It never changes the record: once you've made the cuts, add them yourself.
 
+Quote a name that begins with `#`, as in `'#12'`, or your shell may drop it, and the rest of the
+line, before the command sees them. Put a name that begins with `-` last, after `--`.
+
 ## The record
 A text file tells the tree's story in order, one event to a line, as
 [examples/oak.txt](examples/oak.txt) does. Begin with a season, and the tree as it stood before the
@@ -92,8 +95,8 @@ Proved of a Record and its tree:
 - The dose, the totals, the excess foliage and the verdict are as described above.
 - Whatever the history, a plan that fits takes no more of today's crown than either limit, and the
   share for its season or its run is never below its dose.
-- If a plan that takes live foliage fits, then all that's taken from any cut in the season or the run
-  onward is within that limit for the crown that stood before the cut.
+- If a plan that takes live foliage fits, then all that's taken from any cut in the season or the
+  run onward is within that limit for the crown that stood before the cut.
 - A refused plan has an excess above 0, both in foliage and in percentage points.
 - A plan gets no verdict exactly when it names an unknown branch, its season is past, or the foliage
   is too much to count.
@@ -114,8 +117,9 @@ error and never a smaller dose. The tests use a separate model, which has a read
 - A damaged record has to be refused at the same line as by the model, or give the same tree and
   past cuts.
 
-A script runs the built command on trees of a million branches, on long records against a time limit,
-and on a full disk. Another adds the library to a new project, and runs the example above.
+A script runs the built command on trees of a million branches, on long records against a time
+limit, and on a full disk. Another adds the library to a new project, and runs the example above.
 
 A slip that leaves a valid record can't be caught. That includes a wrong number, another branch's
-name, a missing line, and an event that's typed inside a comment.
+name, a missing line, a file that's cut short, and an event that's typed inside a comment. Nor can a
+`--season` that's too late, which leaves past cuts out of the run.
