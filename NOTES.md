@@ -1,20 +1,7 @@
 # Notes
 
 ## Open questions about the spec
-- **Should a plan that takes no live foliage be refused when past pruning is already over a limit?**
-  The spec refuses a plan that "pushes" the total over. Clearing dead wood pushes nothing, so that
-  plan fits, and the report still shows the excess. Any live cut is refused.
-- **Can a live shoot grow from dead wood?** We take it that it can't. When a branch dies, so does
-  all that grows from it, and a new branch on dead wood is an error. A bare limb that still carries
-  live shoots is a live branch with 0 foliage.
-- **Should regrowth be able to make up for dieback within a run?** Today it can, but only if nothing
-  live was cut in between, so a plan that was refused after dieback may fit after regrowth. Once a
-  cut is made on the smaller crown, regrowth doesn't help until that cut has left the run.
-- **Should a plan with no cuts be an error?** Today it fits, and the report shows where the tree
-  stands. But a script that loses its branch names, as a shell does with an unquoted `#12`, also
-  gets exit code 0.
-- **Should a plan long after the record's last season be questioned?** Today any later season is
-  taken as meant, so `--season 20277` for 2027 counts no past cuts, and a refused plan may fit.
+None.
 
 ## Rules that must always hold
 1. Cutting a branch costs all the live foliage on it and on everything that grows from it, and no
@@ -28,6 +15,19 @@
 6. Past pruning never makes a plan look milder than it is by itself, and neither regrowth nor an
    older cut excuses a cut that is still in the run.
 7. A mistake in the input, such as a misspelled branch, is an error, and never a smaller dose.
+8. A plan that takes no live foliage fits, even if past pruning is already over a limit. The report
+   still shows the excess.
+9. Nothing lives on dead wood. When a branch dies, so does all that grows from it. A bare limb that
+   still carries live shoots is a live branch with 0 foliage.
+10. Regrowth makes up for dieback within a run only if nothing live was cut in between. Once a cut
+    is made on the smaller crown, regrowth doesn't help until that cut has left the run.
+11. An ordinary plan with no cuts fits, and its report shows where the tree stands.
+12. A plan's season is taken as meant, however long after the record's last season it is.
+13. If a schedule is followed, and each season's cuts are added to the record as they're made, every
+    season's cuts fit as an ordinary plan. No growth is assumed.
+14. Each cut that's named appears in a schedule exactly once, and no other cut does. A cut is left
+    over only if no season has room for it.
+15. Naming more cuts at the end never moves or displaces a cut that had a season.
 
 ## Other rules that a user would notice
 - Limits have no defaults, and run from 0 to 100%, with up to two decimal places.
@@ -43,3 +43,10 @@
 - A partial cut is modeled by listing the part that would go as an offshoot. A lower `foliage`
   estimate shrinks the crown, and doesn't count as pruning.
 - The live crown, with a run's earlier cuts put back, can be at most 1,000,000,000,000 units.
+- A schedule is built by placing the first-named waiting cut that some season has room for, in the
+  earliest such season, until none can be placed. There's room if the whole schedule still fits.
+- `--spread` takes a whole number from 1 to 50, and needs at least one cut. Its last season has to be
+  one that `--season` would accept, so at most 9,223,372,036,854,775,807.
+- A schedule marks a cut as dead wood or removed earlier only if the record has it so. One that goes
+  with a limb listed above it shows 0.00, and no mark.
+- A schedule for 100 cuts on 2,000 branches over 20 seasons takes a few seconds at most.

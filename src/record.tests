@@ -52,7 +52,6 @@ test "regrowth lowers the dose, and leaves the run's total as it was" {
   expect assessment.dose == 2.5 and assessment.run.share == 42 and not assessment.fits()
 }
 
-// NOTES.md has an open question about this.
 test "regrowth can make up for dieback, but only as far as the crown before the run's first cut" {
   var record = oak()
   record.cut(["limb22"])
