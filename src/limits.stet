@@ -61,11 +61,15 @@ pub fn check_limit(
 
   baseline = min(smallest_crown, crown + earlier)
   total = earlier + proposed
-
-  // Totals are whole hundredths, so rounding this down doesn't change which of them are within it.
-  allowed = baseline.mul_div(limit.units, 10_000, :floor) else never
+  allowed = largest_total(baseline, limit)
   share = share_of(total, baseline)
   LimitCheck { limit, earlier, total, baseline, share, allowed, excess: max(total - allowed, 0) }
+}
+
+// The most that a limit allows to be taken from this crown.
+pub fn largest_total(baseline: Foliage, limit: Limit) -> Foliage {
+  // Totals are whole hundredths, so rounding this down doesn't change which of them are within it.
+  baseline.mul_div(limit.units, 10_000, :floor) else never
 }
 
 // Compares a share with a limit exactly. Both amounts are in hundredths.

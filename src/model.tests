@@ -223,6 +223,16 @@ pub fn Outcome.fits(self) -> Bool { @taken == 0 or (@season.excess == 0 and @run
 
 pub fn Outcome.file(self) -> Text { @model.lines.join("\n") + "\n" }
 
+pub fn Outcome.pick(self, pick: u8) -> Text { @model.pick(pick) }
+
+pub fn Outcome.limits(self) -> Limits {
+  Limits {
+    per_season: Percent.units(@season.limit),
+    per_run: Percent.units(@run.limit),
+    run_length: @run_length,
+  }
+}
+
 // The command line, after the record's name.
 pub fn Outcome.arguments(self) -> Text {
   @cuts.map(name => "{name} ").join("")
@@ -351,13 +361,7 @@ test "a mistake anywhere in a history is an error at its line" (trial: FaultyTri
 test "the dose, the excess and the verdict match a simple model" (trial: Trial) {
   outcome = trial.outcome()
   plan = Plan { season: outcome.plan_season, cuts: outcome.cuts }
-  limits = Limits {
-    per_season: Percent.units(outcome.season.limit),
-    per_run: Percent.units(outcome.run.limit),
-    run_length: outcome.run_length,
-  }
-
-  assessment = record_file.read(outcome.file()).assess(plan, limits)
+  assessment = record_file.read(outcome.file()).assess(plan, outcome.limits())
   expect assessment.crown.units == outcome.model.crown()
   expect assessment.taken.units == outcome.taken
   for (check, figures) in [(assessment.season, outcome.season), (assessment.run, outcome.run)] {

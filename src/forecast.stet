@@ -1,0 +1,40 @@
+// Says how far over the limits some seasons of pruning would go, if nothing grew. It gives the same
+// excess as assessing and recording each season in turn, but is quick enough for a search to use.
+import ./amounts { Amount, Foliage }
+import ./limits { LimitCheck, largest_total }
+import ./record { Assessment, Limits, Plan, Record, RunLength, Season, first_season_of_run }
+
+// `unpruned` has each season's assessment if nothing more is cut.
+pub type Forecast { unpruned: List<Assessment>, run_length: RunLength }
+
+// Looks at `count` seasons, starting with `first`.
+pub fn Forecast.new(record: Record, first: Season, count: Size, limits: Limits) -> Forecast {
+  unpruned =
+    List.filled_by(count, at => record.assess(Plan { season: first + at, cuts: [] }, limits))
+  Forecast { unpruned, run_length: limits.run_length }
+}
+
+// The largest excess, over both limits and all the seasons that take live foliage. The cuts take
+// `lost[at]` in all before the season at `at`, so `lost` begins with 0 and ends with their total.
+pub fn Forecast.largest_excess(self, lost: [Foliage]) -> Amount {
+  require lost.size == @unpruned.size + 1
+
+  var largest: Amount = 0
+  for at, unpruned in @unpruned {
+    if lost[at + 1] == lost[at] { continue }
+    run_start = first_season_of_run(at, @run_length)
+    largest = max(largest, overshoot(unpruned.season, lost[at], lost[at + 1]))
+    largest = max(largest, overshoot(unpruned.run, lost[run_start], lost[at + 1]))
+  }
+
+  largest
+}
+
+// How far over its limit a season or a run is, which is negative if there's room to spare.
+fn overshoot(unpruned: LimitCheck, lost_by_start: Foliage, lost_by_end: Foliage) -> Amount {
+  // Cuts within the period are put back, so they leave its baseline as it was. If any came before
+  // it, then so did all the recorded ones, and the baseline is just the crown that they left.
+  baseline = unpruned.baseline - lost_by_start
+  total = unpruned.earlier + lost_by_end - lost_by_start
+  total - largest_total(baseline, unpruned.limit)
+}

@@ -1,0 +1,51 @@
+import ./model { Trial }
+import ./record_file
+
+const usual = Limits { per_season: 25, per_run: 40, run_length: 3 }
+
+// A crown of 70, after this much was cut in 2026.
+fn forecast_after(cut: Foliage) -> Forecast {
+  record = record_file.read("season 2026\nbranch main 70\nbranch old {cut}\ncut old")
+  Forecast.new(record, 2027, 4, usual)
+}
+
+test "a recorded cut counts until it leaves the run" {
+  forecast = forecast_after(30)
+  expect forecast.largest_excess([0, 17, 17, 17, 17]) == 7
+  expect forecast.largest_excess([0, 0, 17, 17, 17]) == 7
+  expect forecast.largest_excess([0, 0, 0, 17, 17]) == 0
+}
+
+test "each season is measured against the crown that the earlier ones left" {
+  forecast = forecast_after(0)
+  expect forecast.largest_excess([0, 10, 10, 10, 25]) == 0
+  expect forecast.largest_excess([0, 10, 10, 10, 25.01]) == 0.01
+}
+
+test "a season that takes no live foliage has no excess" {
+  expect forecast_after(500).largest_excess([0, 0, 0, 1, 1]) == 0
+}
+
+test "a forecast gives the excess that assessing each season would" (trial: Trial, picks: [u8; 6]) {
+  outcome = trial.outcome()
+  var record = record_file.read(outcome.file())
+  limits = outcome.limits()
+  first = record.season + trial.wait
+  forecast = Forecast.new(record, first, picks.size, limits)
+
+  var lost: List<Foliage> = [0], largest: Amount = 0
+  for at, pick in picks {
+    plan = Plan { season: first + at, cuts: [outcome.pick(pick)] }
+    found = record.assess(plan, limits)
+    if found.taken > 0 {
+      largest = max(largest, max(found.season.excess, found.run.excess))
+    }
+
+    lost.push(lost[at] + found.taken)
+    record.begin_season(plan.season)
+    record.cut(plan.cuts)
+
+    // The later seasons have no cuts yet.
+    expect forecast.largest_excess(lost + List.filled(picks.size - at - 1, lost[at + 1])) == largest
+  }
+}
