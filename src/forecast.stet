@@ -14,6 +14,8 @@ pub fn Forecast.new(record: Record, first: Season, count: Size, limits: Limits) 
   Forecast { unpruned, run_length: limits.run_length }
 }
 
+pub fn Forecast.season_count(self) -> Size { @unpruned.size }
+
 // The largest excess, over both limits and all the seasons that take live foliage. The cuts take
 // `lost[at]` in all before the season at `at`, so `lost` begins with 0 and ends with their total.
 pub fn Forecast.largest_excess(self, lost: [Foliage]) -> Amount {
