@@ -8,6 +8,7 @@ import ./src/limits
 import ./src/record
 import ./src/record_file
 import ./src/report as wording
+import ./src/schedule
 import ./src/tree
 
 pub type Record = record.Record
@@ -15,6 +16,10 @@ pub type Plan = record.Plan
 pub type Limits = record.Limits
 pub type Assessment = record.Assessment
 pub type LimitCheck = limits.LimitCheck
+pub type Schedule = schedule.Schedule
+pub type ScheduledSeason = schedule.ScheduledSeason
+pub type ScheduledCut = schedule.ScheduledCut
+pub type LeftOver = schedule.LeftOver
 pub type Tree = tree.Tree
 pub type Condition = tree.Condition
 
@@ -24,9 +29,11 @@ pub type Percent = amounts.Percent
 pub type Limit = limits.Limit
 pub type Season = record.Season
 pub type RunLength = record.RunLength
+pub type SeasonCount = schedule.SeasonCount
 
 pub type TreeError = tree.TreeError
 pub type SeasonIsPast = record.SeasonIsPast
+pub type SpreadError = schedule.SpreadError
 pub type ReadError = record_file.ReadError
 
 // Reads a Record from text in the format that README.md describes.
@@ -37,4 +44,11 @@ pub fn read_record(text: Str) -> Record fails ReadError { record_file.read(text)
 pub fn report(tree: Tree, plan: Plan, limits: Limits, assessment: Assessment) -> Text
     fails TreeError {
   wording.report(tree, plan, limits, assessment)
+}
+
+// Gives each of the plan's cuts a season, out of `count` that start with the plan's own. Name the
+// most urgent first. No growth is assumed.
+pub fn spread(record: Record, plan: Plan, limits: Limits, count: SeasonCount) -> Schedule
+    fails SpreadError | SeasonIsPast | TreeError {
+  schedule.spread(record, plan, limits, count)
 }

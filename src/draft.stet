@@ -20,6 +20,23 @@ pub fn Draft.fill(edit self) {
   while @first_with_room() is some((at, season)) { @cuts[at].season = season }
 }
 
+// The cuts in this season, or with none, those that still wait.
+pub fn Draft.names_in(self, season: Size?) -> List<Text> {
+  @cuts.filter(cut => cut.season == season).map(cut => cut.name)
+}
+
+// The number of seasons up to the last that has a cut.
+pub fn Draft.seasons_used(self) -> Size {
+  if @cuts.filter_map(cut => cut.season).max() is some(last) { last + 1 } else { 0 }
+}
+
+// The earliest season in which adding this cut would leave the smallest excess, and that excess.
+pub fn Draft.best_try(self, name: Str) -> (Size, Amount) {
+  excesses = @excesses(name, @losses([]))
+  season = excesses.find_min_by(excess => excess) else panic("a job has at least one season")
+  (season, excesses[season])
+}
+
 // The position of the first waiting cut that a season has room for, and the earliest such season.
 fn Draft.first_with_room(self) -> (Size, Size)? {
   lost = @losses([])

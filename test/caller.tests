@@ -1,5 +1,8 @@
 // These tests see only what another project would, and use all that README.md offers it.
-import dose { Assessment, LimitCheck, Limits, Plan, ReadError, Record, SeasonIsPast, TreeError }
+import dose {
+  Assessment, LeftOver, LimitCheck, Limits, Plan, ReadError, Record, Schedule, ScheduledCut,
+  SeasonIsPast, SpreadError, TreeError,
+}
 
 const limits = Limits { per_season: 25, per_run: 35, run_length: 3 }
 
@@ -36,6 +39,20 @@ test "a caller can keep a record, assess a plan and word the report" {
     .ends_with("REFUSED: the plan doesn't fit the limits.\n")
 }
 
+test "a caller can spread a job over several seasons" {
+  record = dose.read_record(oak)
+  plan = Plan { season: 2027, cuts: ["trunk", "south", "stub"] }
+  schedule: Schedule = dose.spread(record, plan, limits, 5)
+  [first, second, third] = schedule.seasons else panic("expected three seasons")
+  expect first.cuts == [ScheduledCut { name: "stub", adds: 0, condition: :dead }]
+  expect second.season == 2028 and second.cuts == []
+  expect third.cuts == [ScheduledCut { name: "south", adds: 15, condition: :alive }]
+  expect third.assessment.crown == 75 and third.assessment.run.share == 20
+  expect schedule.left_over
+    == [LeftOver { name: "trunk", foliage: 60, excess: 48.75, best_season: 2030 }]
+  expect not schedule.fits()
+}
+
 test "a caller can tell the failures apart" {
   record = dose.read_record(oak)
   expect record.assess(
@@ -47,5 +64,6 @@ test "a caller can tell the failures apart" {
     latest: 2027,
   }
 
+  expect dose.spread(record, Plan { season: 2027, cuts: [] }, limits, 5) fails SpreadError.no_cuts
   expect dose.read_record("") fails ReadError.empty
 }

@@ -1,0 +1,68 @@
+import ./amounts { max_foliage }
+import ./record { SeasonIsPast }
+import ./tree { TreeError }
+
+const usual = Limits { per_season: 25, per_run: 40, run_length: 3 }
+
+// A crown of 100 in 2026, of which 36 is on the limb named rival.
+fn forked() -> Record {
+  var record = Record.new(2026)
+  record.add_branch("main", 64)
+  record.add_branch("rival", 4)
+  record.add_branch("r1", 17, "rival")
+  record.add_branch("r2", 15, "rival")
+  record
+}
+
+fn job(cuts: [Text], season: Season = 2027) -> Plan { Plan { season, cuts } }
+
+test "a cut adds only what those listed before it left" {
+  schedule = spread(forked(), job(["rival", "r1", "r2"]), usual, 4)
+  expect schedule.fits()
+  expect schedule.seasons.map(listed => listed.cuts.map(cut => "{cut.name} {cut.adds}").join(", "))
+    == ["r1 17.00", "rival 19.00, r2 0.00"]
+}
+
+test "a left-over limb carries what the schedule left on it" {
+  expect spread(forked(), job(["rival", "r1"]), usual, 1).left_over
+    == [LeftOver { name: "rival", foliage: 19, excess: 11, best_season: 2027 }]
+}
+
+test "no season is listed if none has a cut, and a tie goes to the earliest" {
+  expect spread(forked(), job(["rival"]), usual, 50) == Schedule {
+    seasons: [],
+    left_over: [LeftOver { name: "rival", foliage: 36, excess: 11, best_season: 2027 }],
+  }
+}
+
+test "a limit of 0 leaves every live cut over, and one of 100 leaves none" {
+  plan = job(["r1", "rival", "main"])
+  expect spread(forked(), plan, Limits { ..usual, per_run: 0 }, 3).left_over.size == 3
+
+  felled = spread(forked(), plan, Limits { per_season: 100, per_run: 100, run_length: 1 }, 3)
+  expect felled.fits() and felled.seasons.map(listed => listed.assessment.dose) == [100]
+}
+
+test "wrong input gets no schedule" {
+  expect spread(forked(), job([]), usual, 3) fails SpreadError.no_cuts
+  expect spread(forked(), job(["r1", "r3"]), usual, 3) fails TreeError.unknown_branch("r3")
+  expect spread(forked(), job(["r1"], 2025), usual, 3) fails SeasonIsPast { .. }
+}
+
+test "the longest run and the last season don't overflow" {
+  last = Int.max_value()
+  plan = job(["r1", "r2", "main"], last - 1)
+  schedule = spread(forked(), plan, Limits { ..usual, run_length: last }, 2)
+  expect schedule.seasons.map(listed => listed.season) == [last - 1, last]
+  expect spread(forked(), plan, usual, 3) fails SpreadError.too_late
+}
+
+test "the largest crown can be spread, unless a run's cuts make it too much to count" {
+  var record = forked()
+  record.set_foliage("main", max_foliage - 36)
+  record.cut(["r1"])
+  expect spread(record, job(["main", "r2"]), usual, 50).left_over.map(cut => cut.name) == ["main"]
+
+  record.set_foliage("r2", 16)
+  expect spread(record, job(["r2"]), usual, 50) fails TreeError.too_much_foliage
+}
