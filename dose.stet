@@ -8,7 +8,7 @@ import ./src/limits
 import ./src/record
 import ./src/record_file
 import ./src/report as wording
-import ./src/schedule
+import ./src/schedule as scheduling
 import ./src/tree
 
 pub type Record = record.Record
@@ -16,10 +16,10 @@ pub type Plan = record.Plan
 pub type Limits = record.Limits
 pub type Assessment = record.Assessment
 pub type LimitCheck = limits.LimitCheck
-pub type Schedule = schedule.Schedule
-pub type ScheduledSeason = schedule.ScheduledSeason
-pub type ScheduledCut = schedule.ScheduledCut
-pub type LeftOver = schedule.LeftOver
+pub type Schedule = scheduling.Schedule
+pub type ScheduledSeason = scheduling.ScheduledSeason
+pub type ScheduledCut = scheduling.ScheduledCut
+pub type LeftOver = scheduling.LeftOver
 pub type Tree = tree.Tree
 pub type Condition = tree.Condition
 
@@ -29,11 +29,11 @@ pub type Percent = amounts.Percent
 pub type Limit = limits.Limit
 pub type Season = record.Season
 pub type RunLength = record.RunLength
-pub type SeasonCount = schedule.SeasonCount
+pub type SeasonCount = scheduling.SeasonCount
 
 pub type TreeError = tree.TreeError
 pub type SeasonIsPast = record.SeasonIsPast
-pub type SpreadError = schedule.SpreadError
+pub type SpreadError = scheduling.SpreadError
 pub type ReadError = record_file.ReadError
 
 // Reads a Record from text in the format that README.md describes.
@@ -50,5 +50,8 @@ pub fn report(tree: Tree, plan: Plan, limits: Limits, assessment: Assessment) ->
 // most urgent first. No growth is assumed.
 pub fn spread(record: Record, plan: Plan, limits: Limits, count: SeasonCount) -> Schedule
     fails SpreadError | SeasonIsPast | TreeError {
-  schedule.spread(record, plan, limits, count)
+  scheduling.spread(record, plan, limits, count)
 }
+
+// Words a schedule as the command does.
+pub fn report_schedule(schedule: Schedule) -> Text { wording.report_schedule(schedule) }

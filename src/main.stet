@@ -1,4 +1,5 @@
-// The `dose` command, which reads a tree's record and reports on one plan.
+// The `dose` command, which reads a tree's record and reports on one plan or spreads it over
+// several seasons.
 import cli
 import error
 import io
@@ -6,7 +7,8 @@ import system
 import ./limits { Limit }
 import ./record { Limits, Plan, Record, RunLength, Season }
 import ./record_file
-import ./report { report }
+import ./report { report, report_schedule }
+import ./schedule { SeasonCount, spread }
 
 // Reports the share of a tree's live crown that cuts would take, and checks it against your limits.
 // Exits with 0 if the plan fits, 1 if it's refused, and 2 if the input is wrong.
@@ -17,6 +19,7 @@ data Options {
   season_limit: Limit,    // the most of the crown to take in one season
   run_limit: Limit,       // the most to take over a run of seasons
   run_length: RunLength,  // the seasons in a run, counting this one
+  spread: SeasonCount?,   // give each cut, most urgent first, a season out of N from --season
 }
 
 Options is cli.Cli {
@@ -24,6 +27,7 @@ Options is cli.Cli {
   cuts as "BRANCH"
   season_limit as "--season-limit PERCENT"
   run_limit as "--run-limit PERCENT"
+  spread as "--spread N"
 }
 
 // Returns the report, and whether the plan fits.
@@ -54,6 +58,11 @@ fn run(options: Options) -> (Text, Bool) {
     per_season: options.season_limit,
     per_run: options.run_limit,
     run_length: options.run_length,
+  }
+
+  if options.spread is some(count) {
+    schedule = spread(record, plan, limits, count)
+    return (report_schedule(schedule), schedule.fits())
   }
 
   assessment = record.assess(plan, limits)

@@ -102,6 +102,150 @@ test "an option that's given twice is an error, whichever value comes last" with
   })
 }
 
+test "a schedule with a cut left over exits with 1" with scenarios {
+  with_tool(() => {
+    stdout = """
+      season 2027: 12.00 of 90.00, season share 13.34%, run share 40.00%
+        north 12.00
+        stub 0.00 (dead wood)
+      left over: leader 46.00, over by 26.50 at best (season 2028)
+      REFUSED: some cuts are left over.
+
+      """
+    expect run_command("oak leader north stub {usual} --spread 5")
+      == CommandResult { exit_code: 1, stdout }
+  })
+}
+
+test "a schedule that places every cut exits with 0, and lists each once" with scenarios {
+  with_tool(() => {
+    stdout = """
+      season 2027: 9.00 of 90.00, season share 10.00%, run share 37.00%
+        west 9.00
+        stub 0.00 (dead wood)
+        east 0.00 (removed earlier)
+      season 2028: 23.00 of 81.00, season share 28.40%, run share 39.59%
+        south 23.00
+      season 2029: no cuts
+      season 2030: no cuts
+      season 2031: 12.00 of 58.00, season share 20.69%, run share 20.69%
+        north 12.00
+      FITS: every cut has a season.
+
+      """
+    expect run_command("oak south west stub north east west {usual.replace("25", "30")} --spread 5")
+      == CommandResult { exit_code: 0, stdout }
+  })
+}
+
+const forked = """
+  season 2026
+  branch trunk 0
+  branch main 64 on trunk
+  branch rival 4 on trunk
+  branch r1 17 on rival
+  branch r2 15 on rival
+  """
+
+test "a limb is scheduled after its offshoot" with scenarios {
+  with_tool(() => {
+    stdout = """
+      season 2027: 17.00 of 100.00, season share 17.00%, run share 17.00%
+        r1 17.00
+      season 2028: 19.00 of 83.00, season share 22.90%, run share 36.00%
+        rival 19.00
+        r2 0.00
+      FITS: every cut has a season.
+
+      """
+    expect run_command("- rival r1 r2 {usual} --spread 4", input: forked)
+      == CommandResult { exit_code: 0, stdout }
+  })
+}
+
+test "a schedule with no cuts lists no seasons" with scenarios {
+  with_tool(() => {
+    stdout = """
+      left over: rival 36.00, over by 11.00 at best (season 2027)
+      REFUSED: some cuts are left over.
+
+      """
+    expect run_command("- rival {usual} --spread 4", input: forked)
+      == CommandResult { exit_code: 1, stdout }
+  })
+}
+
+test "a cut is put off if it would leave no room for a more urgent one" with scenarios {
+  with_tool(() => {
+    record = "season 2026\nbranch main 50\nbranch old 30\nbranch a 17\nbranch b 2.5\nbranch c 0.5\ncut old\n"
+    stdout = """
+      season 2027: 0.50 of 70.00, season share 0.72%, run share 30.50%
+        c 0.50
+      season 2028: no cuts
+      season 2029: 17.00 of 69.50, season share 24.47%, run share 25.00%
+        a 17.00
+      season 2030: 2.50 of 52.50, season share 4.77%, run share 28.06%
+        b 2.50
+      FITS: every cut has a season.
+
+      """
+    expect run_command("- a b c {usual} --spread 6", input: record)
+      == CommandResult { exit_code: 0, stdout }
+  })
+}
+
+test "dead wood is scheduled in a season that's already over its limits" with scenarios {
+  with_tool(() => {
+    record =
+      "season 2027\nbranch main 40\nbranch old 45\nbranch a 10\nbranch snag 5\ncut old\ndead snag\n"
+    stdout = """
+      season 2027: 0.00 of 50.00, season share 47.37%, run share 47.37%
+        snag 0.00 (dead wood)
+      left over: a 10.00, over by 17.00 at best (season 2028)
+      REFUSED: some cuts are left over.
+
+      """
+    expect run_command("- a snag {usual} --spread 3", input: record)
+      == CommandResult { exit_code: 1, stdout }
+  })
+}
+
+test "a schedule shows no control character from a name" with scenarios {
+  with_tool(() => {
+    record = "season 2026\nbranch a\u{1b} 1\nbranch b\u{1b} 99"
+    stdout = run_command("- a\u{1b} b\u{1b} {usual} --spread 1", input: record).stdout
+    expect stdout.contains("\n  a\u{fffd} 1.00\nleft over: b\u{fffd} 99.00,")
+  })
+}
+
+test "wrong input exits with 2, and gives no schedule" with scenarios {
+  with_tool(() => {
+    expect run_command("oak north nroth {usual} --spread 3")
+      == wrong_input("there is no branch named 'nroth'")
+    expect run_command("oak {usual} --spread 3")
+      == wrong_input("there are no cuts to spread: name at least one branch")
+    expect run_command("oak north {usual} --spread 3 --spread 3")
+      == wrong_input("--spread was given twice (see --help)")
+    expect run_command("oak north {usual.replace("2027", "2025")} --spread 3")
+      == wrong_input("season 2025 is before season 2026, which is already recorded")
+    expect run_command("oak north {usual.replace("2027", "9223372036854775807")} --spread 2")
+      == wrong_input("the cuts can't be spread past season 9223372036854775807")
+  })
+}
+
+test "--spread takes a whole number from 1 to 50" with scenarios {
+  with_tool(() => {
+    for good in [1, 50] {
+      expect run_command("oak north {usual} --spread {good}").exit_code == 0
+    }
+
+    for bad in ["0", "51", "-1", "2.5", "x", ""] {
+      result = run_command("oak north {usual} --spread {bad}")
+      expect result.exit_code == 2 and result.stdout == "" and result.stderr.contains("--spread")
+    }
+  })
+}
+
 test "a reader that goes away ends the tool with 141" with scenarios {
   with_tool(() => {
     process = start_command("oak {usual}")

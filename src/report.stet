@@ -1,9 +1,10 @@
-// Words an assessment for the arborist.
+// Words an assessment or a schedule for the arborist.
 import printf
 import unicode
 import ./limits { LimitCheck }
 import ./record { Assessment, Limits, Plan, first_season_of_run }
-import ./tree { Tree }
+import ./schedule { Schedule, ScheduledSeason }
+import ./tree { Condition, Tree }
 
 // `assessment` is the one for this plan, on this tree and under these limits.
 pub fn report(tree: Tree, plan: Plan, limits: Limits, assessment: Assessment) -> Text {
@@ -73,6 +74,36 @@ fn verdict(assessment: Assessment) -> Str {
   if not assessment.fits() { return "REFUSED: the plan doesn't fit the limits." }
   if assessment.taken == 0 { return "FITS: the plan takes no live foliage." }
   "FITS: the plan is within both limits."
+}
+
+pub fn report_schedule(schedule: Schedule) -> Text {
+  var text = schedule.seasons.map(listed => describe_season(listed)).join("")
+  for cut in schedule.left_over {
+    text.add("left over: {printf.replace_control_chars(cut.name)} {cut.foliage},")
+    text.add(" over by {cut.excess} at best (season {cut.best_season})\n")
+  }
+
+  if schedule.fits() { return text + "FITS: every cut has a season.\n" }
+  text + "REFUSED: some cuts are left over.\n"
+}
+
+fn describe_season(listed: ScheduledSeason) -> Text {
+  if listed.cuts.is_empty() { return "season {listed.season}: no cuts\n" }
+
+  found = listed.assessment
+  var text = "season {listed.season}: {found.taken} of {found.crown},"
+    + " season share {found.season.share}%, run share {found.run.share}%\n"
+  for cut in listed.cuts {
+    text.add("  {printf.replace_control_chars(cut.name)} {cut.adds}{remark(cut.condition)}\n")
+  }
+
+  text
+}
+
+table remark(condition: Condition) -> Str {
+  :alive   => ""
+  :dead    => " (dead wood)"
+  :removed => " (removed earlier)"
 }
 
 // What a report has to say of one limit.

@@ -51,6 +51,7 @@ test "a caller can spread a job over several seasons" {
   expect schedule.left_over
     == [LeftOver { name: "trunk", foliage: 60, excess: 48.75, best_season: 2030 }]
   expect not schedule.fits()
+  expect dose.report_schedule(schedule).ends_with("REFUSED: some cuts are left over.\n")
 }
 
 test "a caller can tell the failures apart" {
