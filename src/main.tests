@@ -1,6 +1,6 @@
 // These tests run the real main on a simulated machine.
 import server/scenarios { CommandResult, run_command, start_command }
-import ./model { FaultyTrial, Trial }
+import ./model { FaultyTrial, SpreadTrial, Trial }
 
 const oak: Str = embed "../examples/oak.txt"
 const usual = "--season 2027 --season-limit 25 --run-limit 40 --run-length 3"
@@ -207,6 +207,16 @@ test "dead wood is scheduled in a season that's already over its limits" with sc
       """
     expect run_command("- a snag {usual} --spread 3", input: record)
       == CommandResult { exit_code: 1, stdout }
+  })
+}
+
+test "the whole schedule and the exit code match a simple model" (trial: SpreadTrial)
+    with scenarios {
+  job = trial.job()
+  (stdout, exit_code) = job.output()
+  with_tool(() => {
+    expect run_command("- {job.arguments()}", input: job.file())
+      == CommandResult { exit_code, stdout }
   })
 }
 

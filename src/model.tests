@@ -295,6 +295,152 @@ fn in_columns(rows: [List<Text>]) -> Text {
   text
 }
 
+// A job to spread. Its limits are drawn from those that leave a schedule something to decide.
+pub data SpreadTrial {
+  steps: List<Step>,
+  picks: [u8; 6],
+  unnamed: Few,
+  wait: Few,
+  seasons_before: Few,
+  per_season: u8,
+  per_run: u8,
+  spread: Spread,
+}
+
+type Spread = Int where 1 <= it <= 5
+
+// `names` are as the user gave them, and may repeat.
+pub type Job {
+  model: Model,
+  pub readonly names: List<Text>,
+  pub readonly first: Int,
+  pub readonly spread: Int,
+  per_season: Int,
+  per_run: Int,
+  run_length: Int,
+}
+
+// The season of each cut that has one.
+type Placed = Map<Text, Int>
+
+pub fn SpreadTrial.job(self) -> Job {
+  model = history(@steps)
+  Job {
+    model,
+    names: @picks[@unnamed..].map(pick => model.pick(pick)),
+    first: model.season + @wait,
+    spread: @spread,
+    per_season: 1000 + Int(@per_season) * 337 % 4000,
+    per_run: 2000 + Int(@per_run) * 733 % 6000,
+    run_length: @seasons_before + 1,
+  }
+}
+
+pub fn Job.file(self) -> Text { @model.lines.join("\n") + "\n" }
+
+pub fn Job.limits(self) -> Limits {
+  Limits {
+    per_season: Percent.units(@per_season),
+    per_run: Percent.units(@per_run),
+    run_length: @run_length,
+  }
+}
+
+// The command line, after the record's name.
+pub fn Job.arguments(self) -> Text {
+  "{@names.join(" ")} --season {@first} --spread {@spread} --run-length {@run_length}"
+    + " --season-limit {decimal(@per_season)} --run-limit {decimal(@per_run)}"
+}
+
+fn Job.cuts_in(self, placed: Placed, season: Int?) -> List<Text> {
+  var cuts = List<Text>()
+  for name in @names {
+    if placed.get(name) == season { cuts.push_unique(name) }
+  }
+
+  cuts
+}
+
+// Judges these cuts as an ordinary plan for this season, and then records them.
+fn Job.prune(self, edit model: Model, season: Int, cuts: [Text]) -> (Int, Figures, Figures) {
+  var pruned = copy model
+  taken = pruned.cut(cuts)
+  run = List.filled_by(@run_length, back => season - back)
+  season_figures = model.figures("", [season], taken, :fixed(@per_season))
+  run_figures = model.figures("", run, taken, :fixed(@per_run))
+  if taken > 0 {
+    pruned.past.push(PastCut { season, crown_before: model.crown(), removed: taken })
+  }
+
+  model = pruned
+  (taken, season_figures, run_figures)
+}
+
+// The largest excess in the whole schedule, if this cut is added to this season.
+fn Job.excess_with(self, placed: Placed, name: Str, tried: Int) -> Int {
+  var schedule = copy placed, model = copy @model, largest = 0
+  schedule[name] = tried
+  for season in @first..@first + @spread {
+    (taken, season_figures, run) = @prune(edit model, season, @cuts_in(schedule, season))
+    if taken > 0 {
+      largest = max(largest, max(season_figures.excess, run.excess))
+    }
+  }
+
+  largest
+}
+
+fn Job.next_placement(self, placed: Placed) -> (Text, Int)? {
+  for name in @cuts_in(placed, none) {
+    for season in @first..@first + @spread {
+      if @excess_with(placed, name, season) == 0 { return (name, season) }
+    }
+  }
+
+  none
+}
+
+// All that the command should print, and its exit code.
+pub fn Job.output(self) -> (Text, u8) {
+  var placed: Placed = Map()
+  while @next_placement(placed) is some((name, season)) { placed[name] = season }
+
+  var text = "", model = copy @model, listed = copy @model
+  for season in @first..@first + @spread {
+    if not placed.any((_, other) => other >= season) { break }
+    cuts = @cuts_in(placed, season)
+    crown = model.crown()
+    (taken, season_figures, run) = @prune(edit model, season, cuts)
+    if cuts.is_empty() {
+      text.add("season {season}: no cuts\n")
+      continue
+    }
+
+    text.add("season {season}: {decimal(taken)} of {decimal(crown)}")
+    text.add(", season share {decimal(share(season_figures.total, season_figures.baseline))}%")
+    text.add(", run share {decimal(share(run.total, run.baseline))}%\n")
+    for name in cuts {
+      wood = @model.wood[@model.find(name) else panic("a trial only cuts its own branches")]
+      text.add("  {name} {decimal(listed.cut([name]))}")
+      if wood.is_gone { text.add(" (removed earlier)") }
+      if wood.is_dead and not wood.is_gone { text.add(" (dead wood)") }
+      text.add("\n")
+    }
+  }
+
+  left_over = @cuts_in(placed, none)
+  for name in left_over {
+    var pruned = copy model
+    tries = List.filled_by(@spread, at => (@excess_with(placed, name, @first + at), @first + at))
+    (excess, season) = tries.sorted()[0]
+    text.add("left over: {name} {decimal(pruned.cut([name]))}")
+    text.add(", over by {decimal(excess)} at best (season {season})\n")
+  }
+
+  if left_over.is_empty() { return (text + "FITS: every cut has a season.\n", 0) }
+  (text + "REFUSED: some cuts are left over.\n", 1)
+}
+
 // Lines that are wrong whatever has become of the branch that's picked.
 fn Model.slips(self, pick: u8) -> List<Text> {
   name = @pick(pick)

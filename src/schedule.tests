@@ -1,5 +1,7 @@
 import ./amounts { max_foliage }
+import ./model { Job, SpreadTrial }
 import ./record { SeasonIsPast }
+import ./record_file
 import ./tree { TreeError }
 
 const usual = Limits { per_season: 25, per_run: 40, run_length: 3 }
@@ -14,29 +16,29 @@ fn forked() -> Record {
   record
 }
 
-fn job(cuts: [Text], season: Season = 2027) -> Plan { Plan { season, cuts } }
+fn plan_for(cuts: [Text], season: Season = 2027) -> Plan { Plan { season, cuts } }
 
 test "a cut adds only what those listed before it left" {
-  schedule = spread(forked(), job(["rival", "r1", "r2"]), usual, 4)
+  schedule = spread(forked(), plan_for(["rival", "r1", "r2"]), usual, 4)
   expect schedule.fits()
   expect schedule.seasons.map(listed => listed.cuts.map(cut => "{cut.name} {cut.adds}").join(", "))
     == ["r1 17.00", "rival 19.00, r2 0.00"]
 }
 
 test "a left-over limb carries what the schedule left on it" {
-  expect spread(forked(), job(["rival", "r1"]), usual, 1).left_over
+  expect spread(forked(), plan_for(["rival", "r1"]), usual, 1).left_over
     == [LeftOver { name: "rival", foliage: 19, excess: 11, best_season: 2027 }]
 }
 
 test "no season is listed if none has a cut, and a tie goes to the earliest" {
-  expect spread(forked(), job(["rival"]), usual, 50) == Schedule {
+  expect spread(forked(), plan_for(["rival"]), usual, 50) == Schedule {
     seasons: [],
     left_over: [LeftOver { name: "rival", foliage: 36, excess: 11, best_season: 2027 }],
   }
 }
 
 test "a limit of 0 leaves every live cut over, and one of 100 leaves none" {
-  plan = job(["r1", "rival", "main"])
+  plan = plan_for(["r1", "rival", "main"])
   expect spread(forked(), plan, Limits { ..usual, per_run: 0 }, 3).left_over.size == 3
 
   felled = spread(forked(), plan, Limits { per_season: 100, per_run: 100, run_length: 1 }, 3)
@@ -44,14 +46,14 @@ test "a limit of 0 leaves every live cut over, and one of 100 leaves none" {
 }
 
 test "wrong input gets no schedule" {
-  expect spread(forked(), job([]), usual, 3) fails SpreadError.no_cuts
-  expect spread(forked(), job(["r1", "r3"]), usual, 3) fails TreeError.unknown_branch("r3")
-  expect spread(forked(), job(["r1"], 2025), usual, 3) fails SeasonIsPast { .. }
+  expect spread(forked(), plan_for([]), usual, 3) fails SpreadError.no_cuts
+  expect spread(forked(), plan_for(["r1", "r3"]), usual, 3) fails TreeError.unknown_branch("r3")
+  expect spread(forked(), plan_for(["r1"], 2025), usual, 3) fails SeasonIsPast { .. }
 }
 
 test "the longest run and the last season don't overflow" {
   last = Int.max_value()
-  plan = job(["r1", "r2", "main"], last - 1)
+  plan = plan_for(["r1", "r2", "main"], last - 1)
   schedule = spread(forked(), plan, Limits { ..usual, run_length: last }, 2)
   expect schedule.seasons.map(listed => listed.season) == [last - 1, last]
   expect spread(forked(), plan, usual, 3) fails SpreadError.too_late
@@ -61,8 +63,38 @@ test "the largest crown can be spread, unless a run's cuts make it too much to c
   var record = forked()
   record.set_foliage("main", max_foliage - 36)
   record.cut(["r1"])
-  expect spread(record, job(["main", "r2"]), usual, 50).left_over.map(cut => cut.name) == ["main"]
+  expect spread(record, plan_for(["main", "r2"]), usual, 50).left_over.map(cut => cut.name)
+    == ["main"]
 
   record.set_foliage("r2", 16)
-  expect spread(record, job(["r2"]), usual, 50) fails TreeError.too_much_foliage
+  expect spread(record, plan_for(["r2"]), usual, 50) fails TreeError.too_much_foliage
+}
+
+fn schedule_of(job: Job, names: [Text]) -> Schedule {
+  spread(record_file.read(job.file()), plan_for(names, job.first), job.limits(), job.spread)
+}
+
+fn ScheduledSeason.names(self) -> List<Text> { @cuts.map(cut => cut.name) }
+
+test "each season fits as an ordinary plan if the schedule is followed" (trial: SpreadTrial) {
+  job = trial.job()
+  var file = job.file()
+  for listed in schedule_of(job, job.names).seasons {
+    found = record_file.read(file).assess(plan_for(listed.names(), listed.season), job.limits())
+    expect found.fits() and found == listed.assessment
+    expect listed.cuts.sum(cut => cut.adds) == found.taken
+    if not listed.cuts.is_empty() {
+      file.add("season {listed.season}\ncut {listed.names().join(" ")}\n")
+    }
+  }
+}
+
+test "naming more cuts at the end moves none that had a season" (trial: SpreadTrial) {
+  job = trial.job()
+  whole = schedule_of(job, job.names)
+  for count in 1..job.names.size {
+    for at, listed in schedule_of(job, job.names[..count]).seasons {
+      expect listed.names().all(name => whole.seasons[at].names().has(name))
+    }
+  }
 }
