@@ -58,9 +58,35 @@ for parent in '1' 'i - 1' 'int(i * 0.5)'; do
   done
 done
 
+# Spreads a job on 2,000 branches, within a few seconds even on a slow machine.
+spread() {
+  timeout 5 "$PROGRAM" "$@" --season 3 --run-length 20 --spread 20 > out || [ $? = 1 ]
+}
+
+# Fifty limbs that never fit are tried again each time that one of fifty twigs is placed, and
+# every run has a thousand past cuts in it.
+awk 'BEGIN {
+  print "season 2"
+  for (i = 1; i <= 500; i++) print "branch limb" i " 1000\nbranch twig" i " 1"
+  for (i = 1; i <= 1000; i++) print "branch old" i " 1\ncut old" i
+}' > stuck
+spread stuck $(seq -f limb%g 50) $(seq -f twig%g 50) --season-limit 0.1 --run-limit 40
+expect_text 'season 3: 50.00 of 500500.00'
+expect_text 'left over: limb50 1000.00, over by 499.55 at best (season 4)'
+
+# A hundred cuts down one limb, each of which has to wait for the ones that are named after it.
+head -n 2001 deep > chain
+spread chain $(seq -f b%g 1010 10 2000) --season-limit 4 --run-limit 100
+expect_text 'FITS: every cut has a season.'
+
+# The most seasons, on the largest tree.
+assess deep 1 b1 b700001 b800001 --spread 50
+expect_text 'season 4: 100000.00 of 800000.00, season share 12.50%, run share 30.00%'
+
 # A report that couldn't be written gives no verdict, whether or not the plan fits.
 if [ -w /dev/full ]; then
   ln -sf /dev/full out
   assess wide 3 t400000
   assess wide 3 t400001
+  assess chain 3 b2000 --spread 2
 fi
