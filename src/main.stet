@@ -33,22 +33,33 @@ Options is cli.Cli {
 // Returns the report, and whether the plan fits.
 fn run(options: Options) -> (Text, Bool) {
   // Both come from one assessment, of the record that was read and the plan that was asked for.
-  claim if succeeds {
+  claim if succeeds and options.spread is none {
     last record_file.read returned loaded
       and last Record.assess(assessed, asked, allowed) returned found
       and identical(assessed, loaded)
-      and asked.season == options.season
-      and asked.cuts == options.cuts
-      and allowed.per_season == options.season_limit
-      and allowed.per_run == options.run_limit
-      and allowed.run_length == options.run_length
+      and is_asked_for(options, asked, allowed)
       and result.0 == report(assessed.tree, asked, allowed, found)
       and result.1 == found.fits()
   }
 
-  // A record that was read is always assessed, and an assessment is always reported.
-  claim after record_file.read(_) returned _ { Record.assess called }
-  claim succeeds == (Record.assess returned _)
+  // With --spread, they come from one schedule of the same, over the seasons that were asked for.
+  claim if succeeds and options.spread is some(wanted) {
+    last record_file.read returned loaded
+      and last spread(scheduled, asked, allowed, seasons) returned found
+      and identical(scheduled, loaded)
+      and is_asked_for(options, asked, allowed)
+      and seasons == wanted
+      and result.0 == report_schedule(found)
+      and result.1 == found.fits()
+  }
+
+  // A record that was read is always assessed or scheduled, and the answer is always reported.
+  claim after record_file.read(_) returned _ {
+    if options.spread is none { Record.assess called } else { spread called }
+  }
+
+  claim succeeds
+    == if options.spread is none { Record.assess returned _ } else { spread returned _ }
 
   input = io.reader_or_stdin(options.file.path())
   text = input.read_all().into_text() else fail error.other("the record isn't UTF-8 text")
@@ -67,6 +78,14 @@ fn run(options: Options) -> (Text, Bool) {
 
   assessment = record.assess(plan, limits)
   (report(record.tree, plan, limits, assessment), assessment.fits())
+}
+
+spec fn is_asked_for(options: Options, plan: Plan, limits: Limits) -> Bool {
+  plan.season == options.season
+    and plan.cuts == options.cuts
+    and limits.per_season == options.season_limit
+    and limits.per_run == options.run_limit
+    and limits.run_length == options.run_length
 }
 
 fn report_error(exit_code: u8, message: Str) -> u8 {
