@@ -6,61 +6,112 @@ import ./tree { Tree }
 // A cut with no season is still waiting.
 pub data Cut { name: Text, season: Size? }
 
+// The earliest season in which adding a cut would leave the smallest excess, which is 0 if it fits.
+pub data Try { name: Text, season: Size, excess: Amount }
+
+type Found = room(at: Size, season: Size) | no_room(List<Try>)
+
 // A schedule that's being built. Its cuts are in the order that they were named.
-pub type Draft { tree: read Tree, forecast: Forecast, pub readonly cuts: List<Cut> }
+pub type Draft {
+  pub readonly tree: read Tree,
+  pub readonly forecast: Forecast,
+  pub readonly cuts: List<Cut>,
+}
+  claim every cut in @cuts { @tree.has_branch(cut.name) }
+  claim every cut in @cuts {
+    if cut.season is some(season) { season < @forecast.season_count() }
+  }
 
 // Begins with every cut waiting. A name that's given twice counts only at its first place.
 pub fn Draft.new(tree: Tree, forecast: Forecast, names: [Text]) -> Draft {
+  proved require names.all(name => tree.has_branch(name))
+  claim every name: Text {
+    result.times_named(name) == if names.has(name) { 1 } else { 0 }
+  }
+
   Draft { tree, forecast, cuts: Set.of(names).keys().map(name => Cut { name, season: none }) }
 }
 
-// Places cuts until there's no room for any that still waits. Each search starts from the top, as
-// placing an offshoot can make room for a limb that was named before it.
-pub fn Draft.fill(edit self) {
-  while @first_with_room() is some((at, season)) { @cuts[at].season = season }
+// Places cuts until there's no room for any that still waits, and returns the best try for each of
+// those. Each search starts from the top, as placing an offshoot can make room for its limb.
+pub fn Draft.fill(edit self) -> List<Try> {
+  claim succeeds and @has_no_room(result)
+  claim every name: Text { @times_named(name) == (old self).times_named(name) }
+
+  loop {
+    match @search() {
+      :room(at, season) => @cuts[at].season = season
+      :no_room(tries) => return tries
+    }
+  }
 }
 
-// The cuts in this season, or with none, those that still wait.
-pub fn Draft.names_in(self, season: Size?) -> List<Text> {
+pub fn Draft.names_in(self, season: Size) -> List<Text> {
+  claim every name in result { @tree.has_branch(name) }
+  claim every name: Text {
+    result.count(listed => listed == name) == times_in(@cuts, name, season)
+  }
+
   @cuts.filter(cut => cut.season == season).map(cut => cut.name)
 }
 
 // The number of seasons up to the last that has a cut.
 pub fn Draft.seasons_used(self) -> Size {
+  claim result <= @forecast.season_count()
+  claim every cut in @cuts {
+    if cut.season is some(season) { season < result }
+  }
+
   if @cuts.filter_map(cut => cut.season).max() is some(last) { last + 1 } else { 0 }
 }
 
-// The earliest season in which adding this cut would leave the smallest excess, and that excess.
-pub fn Draft.best_try(self, name: Str) -> (Size, Amount) {
-  excesses = @excesses(name, @losses([]))
-  season = excesses.find_min_by(excess => excess) else panic("a job has at least one season")
-  (season, excesses[season])
-}
-
-// The position of the first waiting cut that a season has room for, and the earliest such season.
-fn Draft.first_with_room(self) -> (Size, Size)? {
-  lost = @losses([])
-  for at, cut in @cuts {
-    if cut.season is none and @excesses(cut.name, lost).find(0) is some(season) {
-      return (at, season)
-    }
+// Looks for the first waiting cut that a season has room for, and the earliest such season.
+fn Draft.search(self) -> Found {
+  claim succeeds and match result {
+    :room(at, season) =>
+      at < @cuts.size and @cuts[at].season is none and season < @forecast.season_count()
+    :no_room(tries) => @has_no_room(tries)
   }
 
-  none
+  lost = @losses([])
+  var tries = List<Try>()
+  for at, cut in @cuts {
+    invariant every best in tries { @is_miss(best) }
+    invariant every name: Text {
+      tries.count(best => best.name == name) == times_in(@cuts[..at], name, none)
+    }
+
+    if cut.season is not none { continue }
+    best = @best_try(cut.name, lost)
+    if best.excess == 0 { return :room(at, best.season) }
+    tries.push(best)
+  }
+
+  :no_room(tries)
 }
 
-// For each season, the largest excess that the draft would have if this cut were added there.
-fn Draft.excesses(self, name: Str, lost: [Foliage]) -> List<Amount> {
+// Tries adding a cut to each season. `lost` is the draft's losses without it.
+fn Draft.best_try(self, name: Str, lost: [Foliage]) -> Try {
+  claim if @tree.has_branch(name) { succeeds }
+  claim if succeeds {
+    result.name == name and result.excess >= 0 and result.season < @forecast.season_count()
+  }
+
   // Once the cut is made, what has gone doesn't depend on which season it was made in.
   lost_with_cut = @losses([name])
-  List.filled_by(
+  excesses = List.filled_by(
     @forecast.season_count(),
     season => @forecast.largest_excess(lost[..season + 1] + lost_with_cut[season + 1..]),
   )
+
+  season = excesses.find_min_by(excess => excess) else panic("a job has at least one season")
+  Try { name, season, excess: excesses[season] }
 }
 
 // The foliage that has gone before each season, and after the last, if `extra` has gone too.
 fn Draft.losses(self, extra: [Text]) -> List<Foliage> {
+  claim if extra.all(name => @tree.has_branch(name)) { succeeds }
+
   List.filled_by(
     @forecast.season_count() + 1,
     season => @tree.foliage_taken_by(@names_before(season) + extra),
@@ -68,5 +119,42 @@ fn Draft.losses(self, extra: [Text]) -> List<Foliage> {
 }
 
 fn Draft.names_before(self, end: Int) -> List<Text> {
+  claim every name in result { @tree.has_branch(name) }
+
   @cuts.filter(cut => cut.season is some(season) and season < end).map(cut => cut.name)
+}
+
+// Whether there's one try for each waiting cut, and each of them is over a limit.
+pub spec fn Draft.has_no_room(self, tries: [Try]) -> Bool {
+  (every best in tries { @is_miss(best) }) and every name: Text {
+    tries.count(best => best.name == name) == times_in(@cuts, name, none)
+  }
+}
+
+spec fn Draft.is_miss(self, best: Try) -> Bool {
+  @tree.has_branch(best.name) and best.excess > 0 and best.season < @forecast.season_count()
+}
+
+pub spec fn Draft.times_named(self, name: Str) -> Int { @cuts.count(cut => cut.name == name) }
+
+pub spec fn times_in(cuts: [Cut], name: Str, season: Size?) -> Int {
+  cuts.count(cut => cut.name == name and cut.season == season)
+}
+
+pub spec fn times_before(cuts: [Cut], name: Str, end: Int) -> Int {
+  cuts.count(cut => cut.name == name and cut.season is some(season) and season < end)
+}
+
+pub proof fn one_more_season(cuts: [Cut], name: Text, end: Size) {
+  claim times_before(cuts, name, end + 1)
+    == times_before(cuts, name, end) + times_in(cuts, name, end)
+}
+
+pub proof fn placed_or_waiting(cuts: [Cut], name: Text, end: Size) {
+  require every cut in cuts {
+    if cut.season is some(season) { season < end }
+  }
+
+  claim cuts.count(cut => cut.name == name)
+    == times_before(cuts, name, end) + times_in(cuts, name, none)
 }

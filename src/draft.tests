@@ -14,7 +14,7 @@ fn seasons_for(text: Str, names: [Text]) -> Text {
   record = record_file.read(text)
   limits = Limits { per_season: 25, per_run: 40, run_length: 3 }
   var draft = Draft.new(record.tree, Forecast.new(record, 2027, 6, limits), names)
-  draft.fill()
+  _ = draft.fill()
   draft.cuts
     .map(cut => if cut.season is some(season) { "{cut.name} {season}" } else { "{cut.name} -" })
     .join(", ")

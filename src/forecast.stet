@@ -3,12 +3,16 @@
 import ./amounts { Amount, Foliage }
 import ./limits { LimitCheck, largest_total }
 import ./record { Assessment, Limits, Plan, Record, RunLength, Season, first_season_of_run }
+import ./tree { TreeError }
 
 // `unpruned` has each season's assessment if nothing more is cut.
 pub type Forecast { unpruned: List<Assessment>, run_length: RunLength }
 
 // Looks at `count` seasons, starting with `first`.
 pub fn Forecast.new(record: Record, first: Season, count: Size, limits: Limits) -> Forecast {
+  claim if first >= record.season { succeeds or fails TreeError.too_much_foliage }
+  claim if succeeds { result.season_count() == count }
+
   unpruned =
     List.filled_by(count, at => record.assess(Plan { season: first + at, cuts: [] }, limits))
   Forecast { unpruned, run_length: limits.run_length }
@@ -20,6 +24,7 @@ pub fn Forecast.season_count(self) -> Size { @unpruned.size }
 // `lost[at]` in all before the season at `at`, so `lost` begins with 0 and ends with their total.
 pub fn Forecast.largest_excess(self, lost: [Foliage]) -> Amount {
   require lost.size == @unpruned.size + 1
+  claim result >= 0
 
   var largest: Amount = 0
   for at, unpruned in @unpruned {

@@ -50,7 +50,7 @@ fn run(options: Options) -> (Text, Bool) {
       and is_asked_for(options, asked, allowed)
       and seasons == wanted
       and result.0 == report_schedule(found)
-      and result.1 == found.fits()
+      and result.1 == found.left_over.is_empty()
   }
 
   // A record that was read is always assessed or scheduled, and the answer is always reported.

@@ -129,6 +129,10 @@ pub fn Record.assess(self, plan: Plan, limits: Limits) -> Assessment
       and plan.cuts.all(name => @tree.has_branch(name))
       and @tree.live_crown + season_cuts.sum(pruning => pruning.removed) <= max_foliage
       and @tree.live_crown + run_cuts.sum(pruning => pruning.removed) <= max_foliage)
+  claim if plan.season >= @season and plan.cuts.all(name => @tree.has_branch(name)) {
+    succeeds or fails TreeError.too_much_foliage
+  }
+
   claim if succeeds {
     result.crown == @tree.live_crown
       and result.taken == @tree.foliage_of_limbs(plan.cuts)

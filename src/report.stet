@@ -77,6 +77,14 @@ fn verdict(assessment: Assessment) -> Str {
 }
 
 pub fn report_schedule(schedule: Schedule) -> Text {
+  claim result.ends_with(
+    if schedule.left_over.size == 0 {
+      "FITS: every cut has a season.\n"
+    } else {
+      "REFUSED: some cuts are left over.\n"
+    }
+  )
+
   var text = schedule.seasons.map(listed => describe_season(listed)).join("")
   for cut in schedule.left_over {
     text.add("left over: {printf.replace_control_chars(cut.name)} {cut.foliage},")

@@ -2,7 +2,6 @@ import ./amounts { max_foliage }
 import ./model { Job, SpreadTrial }
 import ./record { SeasonIsPast }
 import ./record_file
-import ./tree { TreeError }
 
 const usual = Limits { per_season: 25, per_run: 40, run_length: 3 }
 

@@ -147,6 +147,10 @@ pub spec fn Tree.has_no_branches(self) -> Bool { @branches.is_empty() }
 
 pub spec fn Tree.has_branch(self, name: Str) -> Bool { @positions.has(name) }
 
+pub spec fn Tree.has_branches_of(self, other: Tree) -> Bool {
+  every name, _ in other.positions { @has_branch(name) }
+}
+
 pub spec fn Tree.branch_is(self, name: Str, condition: Condition) -> Bool {
   @positions.get(name) is some(at) and @branches[at].condition == condition
 }
