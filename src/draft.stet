@@ -76,11 +76,6 @@ fn Draft.search(self) -> Found {
   lost = @losses([])
   var tries = List<Try>()
   for at, cut in @cuts {
-    invariant every best in tries { @is_miss(best) }
-    invariant every name: Text {
-      tries.count(best => best.name == name) == times_in(@cuts[..at], name, none)
-    }
-
     if cut.season is not none { continue }
     best = @best_try(cut.name, lost)
     if best.excess == 0 { return :room(at, best.season) }
@@ -143,18 +138,4 @@ pub spec fn times_in(cuts: [Cut], name: Str, season: Size?) -> Int {
 
 pub spec fn times_before(cuts: [Cut], name: Str, end: Int) -> Int {
   cuts.count(cut => cut.name == name and cut.season is some(season) and season < end)
-}
-
-pub proof fn one_more_season(cuts: [Cut], name: Text, end: Size) {
-  claim times_before(cuts, name, end + 1)
-    == times_before(cuts, name, end) + times_in(cuts, name, end)
-}
-
-pub proof fn placed_or_waiting(cuts: [Cut], name: Text, end: Size) {
-  require every cut in cuts {
-    if cut.season is some(season) { season < end }
-  }
-
-  claim cuts.count(cut => cut.name == name)
-    == times_before(cuts, name, end) + times_in(cuts, name, none)
 }

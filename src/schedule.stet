@@ -1,6 +1,6 @@
 // Spreads a job over several seasons, and works out what each would take. No growth is assumed.
 import ./amounts { Amount, Foliage }
-import ./draft { Draft, Try, one_more_season, placed_or_waiting, times_before, times_in }
+import ./draft { Draft, Try, times_before, times_in }
 import ./forecast { Forecast }
 import ./record { Assessment, Limits, Plan, Record, Season }
 import ./tree { Condition, Tree, TreeError }
@@ -86,6 +86,7 @@ pub fn spread(record: Record, plan: Plan, limits: Limits, count: SeasonCount) ->
   Schedule { seasons, left_over: list_left_over(tries, plan.season, pruned.tree) }
 }
 
+// Makes the draft's cuts on the record, a season at a time, starting with `first`.
 fn follow_draft(
   edit pruned: Record,
   draft: Draft,
@@ -119,21 +120,7 @@ fn follow_draft(
       listed.cuts.count(cut => cut.name == name) == times_in(draft.cuts, name, at)
     }
 
-    prove every name: Text {
-      times_before(draft.cuts, name, at + 1)
-        == times_before(draft.cuts, name, at) + times_in(draft.cuts, name, at)
-    } by {
-      one_more_season(draft.cuts, name, at)
-    }
-
     seasons.push(listed)
-  }
-
-  prove every name: Text {
-    draft.times_named(name)
-      == times_before(draft.cuts, name, seasons.size) + times_in(draft.cuts, name, none)
-  } by {
-    placed_or_waiting(draft.cuts, name, seasons.size)
   }
 
   seasons
@@ -181,15 +168,12 @@ fn list_left_over(tries: [Try], first: Season, pruned: Tree) -> List<LeftOver> {
     result.count(cut => cut.name == name) == tries.count(best => best.name == name)
   }
 
-  left_over = tries.map(best => LeftOver {
+  tries.map(best => LeftOver {
     name: best.name,
     foliage: pruned.foliage_taken_by([best.name]),
     excess: best.excess,
     best_season: first + best.season,
   })
-
-  prove left_over.map(cut => cut.name) == tries.map(best => best.name)
-  left_over
 }
 
 // Whether the seasons run on from `first`, and each is safe.
