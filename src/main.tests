@@ -194,6 +194,27 @@ test "a cut is put off if it would leave no room for a more urgent one" with sce
   })
 }
 
+test "an offshoot keeps its season, unmarked, if its limb then gets an earlier one" with scenarios {
+  with_tool(() => {
+    record = "season 2026\nbranch main 50\nbranch old 30\nbranch a 12\nbranch a1 5 on a\n"
+      + "branch b 0.5\nbranch b1 2.5 on b\ncut old\n"
+    stdout = """
+      season 2027: 8.00 of 70.00, season share 11.43%, run share 38.00%
+        a1 5.00
+        b 3.00
+      season 2028: no cuts
+      season 2029: 12.00 of 62.00, season share 19.36%, run share 28.58%
+        a 12.00
+      season 2030: 0.00 of 50.00, season share 0.00%, run share 19.36%
+        b1 0.00
+      FITS: every cut has a season.
+
+      """
+    expect run_command("- a b1 a1 b {usual} --spread 6", input: record)
+      == CommandResult { exit_code: 0, stdout }
+  })
+}
+
 test "dead wood is scheduled in a season that's already over its limits" with scenarios {
   with_tool(() => {
     record =
