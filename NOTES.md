@@ -43,10 +43,8 @@ None.
 - A partial cut is modeled by listing the part that would go as an offshoot. A lower `foliage`
   estimate shrinks the crown, and doesn't count as pruning.
 - The live crown, with a run's earlier cuts put back, can be at most 1,000,000,000,000 units.
-- A schedule is built by placing the first-named waiting cut that some season has room for, in the
-  earliest such season, until none can be placed. There's room if the whole schedule still fits.
-- `--spread` takes a whole number from 1 to 50, and needs at least one cut. Its last season has to be
-  one that `--season` would accept, so at most 9,223,372,036,854,775,807.
+- `--spread` needs at least one cut, and so does the library's `spread`. Its last season has to be one
+  that `--season` would accept, so at most 9,223,372,036,854,775,807.
 - A schedule marks a cut as dead wood or removed earlier only if the record has it so. One that goes
-  with a limb listed above it shows 0.00, and no mark.
+  with a limb listed above it shows 0.00 and no mark, even if it's alone in a later season.
 - A schedule for 100 cuts on 2,000 branches over 20 seasons takes a few seconds at most.

@@ -2,7 +2,7 @@
 
 A library and a small command that work out a pruning plan's *dose*: the share of a tree's live
 crown that the cuts would take. They check it against your limits for one season and for a run of
-seasons.
+seasons, and can spread a job that's too big over several seasons.
 
 Build it with `stet build -o tmp/dose`. Then name the tree's record, the branches that you propose
 to cut, and your limits:
@@ -54,6 +54,36 @@ with the plan's season. The total is measured against the smallest of these crow
 A total that lands exactly on a limit is within it. The comparison is exact, and the percentages
 that you see are rounded up. A plan that takes no live foliage always fits.
 
+## Spreading a job over several seasons
+Add `--spread N` to give each cut a season, out of N that start with `--season`. N is from 1 to 50.
+Name the cuts most urgent first. A name that's given twice counts only at its first place.
+
+    $ tmp/dose examples/oak.txt leader north stub --season 2027 --season-limit 25 --run-limit 40 --run-length 3 --spread 5
+    season 2027: 12.00 of 90.00, season share 13.34%, run share 40.00%
+      north 12.00
+      stub 0.00 (dead wood)
+    left over: leader 46.00, over by 26.50 at best (season 2028)
+    REFUSED: some cuts are left over.
+
+It exits with 0 if every cut has a season, and 1 if some are left over.
+
+**No growth is assumed.** Each season is judged as an ordinary plan, on the tree as it was last
+recorded, less the schedule's earlier cuts. If you record growth or dieback, work it out again.
+
+The first-named waiting cut that some season has room for goes in the earliest such season, and this
+repeats until no cut can be added. There's room if every season of the schedule still fits. A placed
+cut never moves. So a limb that's too big at first may get a season once an offshoot that you also
+named has one.
+
+A season's line has the live foliage taken, the live crown before it, and the two shares from its
+ordinary report. Each cut shows the live foliage that it adds to all those listed above it. A
+left-over cut shows what its limb still carries after the whole schedule. Adding it to any season
+would put the schedule over a limit, and "over by" is the largest excess for the season where that's
+smallest.
+
+A hundred cuts on 2,000 branches over 20 seasons take under a second. The time grows quickly with
+the number of cuts, and 500 can take over ten seconds.
+
 ## The library
 Add it to your Stet project with `stet add DIR arbor/dose`, where DIR is this folder and `arbor` is
 any scope that you like. [dose.stet](dose.stet) lists what it offers. It uses no files.
@@ -75,6 +105,8 @@ test "a second year's pruning" {
 ```
 
 `dose.read_record` makes a Record from text, and `dose.report` words an assessment.
+`dose.spread(record, plan, limits, n)` returns a Schedule as data, with its `seasons` and the cuts
+that are `left_over`, and `dose.report_schedule` words it.
 
 ## What's proved, and what's tested
 The proofs cover every call that returns. Overflow and indexes that aren't proved safe are checked at
@@ -101,24 +133,44 @@ Proved of a Record and its tree:
 - A plan gets no verdict exactly when it names an unknown branch, its season is past, or the foliage
   is too much to count.
 
+Proved of a schedule:
+
+- Each cut that's named appears in it exactly once, and no other cut does.
+- Its seasons run on from the plan's own, and there are at most N. A left-over cut has an excess
+  above 0, for one of the N seasons.
+- There's no schedule if no cut is named, a branch is unknown, the season is past, or the last season
+  is too late to count. The only other failure is foliage that's too much to count.
+
+Checked on every call: each season's cuts are assessed as an ordinary plan, and then recorded on a
+copy of the record. If one season didn't fit, the call would panic and give no schedule.
+
+Only tested: that each cut gets the season described above, that a cut is left over only if no
+season has room for it, that naming more cuts at the end moves none, and the figures beside each cut.
+
 Proved of the command, once its options and the record have been read:
 
-- It assesses that record, with the cuts, the season and the limits in those options.
-- The report ends with the excess over each limit that's broken, and then the verdict.
-- It prints that report and exits with 0 if the plan fits or 1 if it doesn't, unless the write fails.
-- If the record couldn't be read or the plan gets no verdict, it prints no report and exits with 2.
+- It assesses that record, with the cuts, the season and the limits in those options. With
+  `--spread N`, it spreads those cuts over N seasons instead.
+- An ordinary report ends with the excess over each limit that's broken, and then the verdict. A
+  schedule's ends with FITS if no cut is left over, and otherwise with REFUSED.
+- It prints that report and exits with 0 for FITS or 1 for REFUSED, unless the write fails.
+- If the record couldn't be read, or the plan gets no verdict or schedule, it prints no report and
+  exits with 2.
 
-Only tested: reading the record and the command line, the report's first lines and its table, and
-the wording of errors. So it's tested, and not proved, that a mistake in the record's text is an
-error and never a smaller dose. The tests use a separate model, which has a reader of its own:
+Only tested: reading the record and the command line, the report's first lines and its table, a
+schedule's other lines, and the wording of errors. So it's tested, and not proved, that a mistake in
+the record's text is an error and never a smaller dose. The tests use a separate model, which has a
+reader of its own:
 
-- On generated histories, the command's whole report and its exit code have to match the model's.
+- On generated histories, the command's whole report or schedule, and its exit code, have to match
+  the model's.
 - A wrong line that's put anywhere in such a history has to be refused, by its number.
 - A damaged record has to be refused at the same line as by the model, or give the same tree and
   past cuts.
 
-A script runs the built command on trees of a million branches, on long records against a time
-limit, and on a full disk. Another adds the library to a new project, and runs the example above.
+A script runs the built command on trees of a million branches, on long records and large jobs
+against a time limit, and on a full disk. Another adds the library to a new project, and runs the
+library's example above.
 
 A slip that leaves a valid record can't be caught. That includes a wrong number, another branch's
 name, a missing line, a file that's cut short, and an event that's typed inside a comment. Nor can a

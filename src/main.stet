@@ -12,6 +12,7 @@ import ./schedule { SeasonCount, spread }
 
 // Reports the share of a tree's live crown that cuts would take, and checks it against your limits.
 // Exits with 0 if the plan fits, 1 if it's refused, and 2 if the input is wrong.
+// With --spread, no growth is assumed, and the plan is refused if a cut is left over.
 data Options {
   file: cli.FileOrDash,   // the tree and its past pruning, or - for standard input
   cuts: List<Text>,       // the branches that you propose to cut
