@@ -39,6 +39,10 @@ pub type ReadError = record_file.ReadError
 // Reads a Record from text in the format that README.md describes.
 pub fn read_record(text: Str) -> Record fails ReadError { record_file.read(text) }
 
+// Turns a user's words into the names for a plan or a cut. A pattern such as `sprout-*` gives way
+// to the branches that it covers. A word that matches no branch is kept, for `assess` to fail on.
+pub fn expand(record: Record, words: [Text]) -> List<Text> { record.tree.expand(words) }
+
 // Words an assessment as the command does. It has to be the one for this plan, on this tree and
 // under these limits.
 pub fn report(tree: Tree, plan: Plan, limits: Limits, assessment: Assessment) -> Text

@@ -259,6 +259,25 @@ pub fn Tree.foliage_taken_by(self, cuts: [Text]) -> Foliage fails TreeError {
   taken
 }
 
+// Puts the names that each pattern stands for in its place, in the order that the branches were
+// added. A word that matches no branch at all is kept, so that a plan or a cut that has it is
+// refused like any other misspelling.
+pub fn Tree.expand(self, words: [Text]) -> List<Text> { words.flat_map(word => @names_for(word)) }
+
+fn Tree.names_for(self, word: Str) -> List<Text> {
+  prefix = @prefix_of(word) else return [word]
+  if not @branches.any(branch => branch.name.starts_with(prefix)) { return [word] }
+  @branches
+    .filter(branch => branch.name.starts_with(prefix) and branch.condition != :removed)
+    .map(branch => branch.name)
+}
+
+// If a word is a pattern, returns all that comes before its last `*`. A branch's name never is one.
+fn Tree.prefix_of(self, word: Str) -> Str? {
+  prefix = try word.strip_suffix("*")
+  if @positions.has(word) { none } else { prefix }
+}
+
 fn Tree.position_of(self, name: Str) -> Size {
   @positions.get(name) else fail TreeError.unknown_branch(name)
 }

@@ -54,6 +54,16 @@ test "a caller can spread a job over several seasons" {
   expect dose.report_schedule(schedule).ends_with("REFUSED: some cuts are left over.\n")
 }
 
+test "a caller can turn words into the names for a plan" {
+  record = dose.read_record(oak)
+  cuts = dose.expand(record, ["s*", "north"])
+  expect cuts == ["south", "stub", "north"]
+  expect record.assess(Plan { season: 2027, cuts }, limits).taken == 15
+
+  misspelled = Plan { season: 2027, cuts: dose.expand(record, ["s*", "z*"]) }
+  expect record.assess(misspelled, limits) fails TreeError.unknown_branch("z*")
+}
+
 test "a caller can tell the failures apart" {
   record = dose.read_record(oak)
   expect record.assess(
