@@ -15,7 +15,7 @@ import ./schedule { SeasonCount, spread }
 // With --spread, no growth is assumed, and the plan is refused if a cut is left over.
 data Options {
   file: cli.FileOrDash,   // the tree and its past pruning, or - for standard input
-  cuts: List<Text>,       // the branches that you propose to cut
+  cuts: List<Text>,       // the branches that you propose to cut, by name or as in 'sprout-*'
   season: Season,         // the season of those cuts, such as 2027
   season_limit: Limit,    // the most of the crown to take in one season
   run_limit: Limit,       // the most to take over a run of seasons
@@ -38,7 +38,7 @@ fn run(options: Options) -> (Text, Bool) {
     last record_file.read returned loaded
       and last Record.assess(assessed, asked, allowed) returned found
       and identical(assessed, loaded)
-      and is_asked_for(options, asked, allowed)
+      and is_asked_for(options, loaded, asked, allowed)
       and result.0 == report(assessed.tree, asked, allowed, found)
       and result.1 == found.fits()
   }
@@ -48,7 +48,7 @@ fn run(options: Options) -> (Text, Bool) {
     last record_file.read returned loaded
       and last spread(scheduled, asked, allowed, seasons) returned found
       and identical(scheduled, loaded)
-      and is_asked_for(options, asked, allowed)
+      and is_asked_for(options, loaded, asked, allowed)
       and seasons == wanted
       and result.0 == report_schedule(found)
       and result.1 == found.left_over.is_empty()
@@ -65,7 +65,7 @@ fn run(options: Options) -> (Text, Bool) {
   input = io.reader_or_stdin(options.file.path())
   text = input.read_all().into_text() else fail error.other("the record isn't UTF-8 text")
   record = record_file.read(text)
-  plan = Plan { season: options.season, cuts: options.cuts }
+  plan = Plan { season: options.season, cuts: record.tree.expand(options.cuts) }
   limits = Limits {
     per_season: options.season_limit,
     per_run: options.run_limit,
@@ -81,9 +81,9 @@ fn run(options: Options) -> (Text, Bool) {
   (report(record.tree, plan, limits, assessment), assessment.fits())
 }
 
-spec fn is_asked_for(options: Options, plan: Plan, limits: Limits) -> Bool {
+spec fn is_asked_for(options: Options, record: Record, plan: Plan, limits: Limits) -> Bool {
   plan.season == options.season
-    and plan.cuts == options.cuts
+    and plan.cuts == record.tree.expand(options.cuts)
     and limits.per_season == options.season_limit
     and limits.per_run == options.run_limit
     and limits.run_length == options.run_length

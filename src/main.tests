@@ -1,6 +1,6 @@
 // These tests run the real main on a simulated machine.
 import server/scenarios { CommandResult, run_command, start_command }
-import ./model { FaultyTrial, SpreadTrial, Trial }
+import ./model { FaultyTrial, PatternTrial, SpreadTrial, Trial }
 
 const oak: Str = embed "../examples/oak.txt"
 const usual = "--season 2027 --season-limit 25 --run-limit 40 --run-length 3"
@@ -273,6 +273,167 @@ test "--spread takes a whole number from 1 to 50" with scenarios {
     for bad in ["0", "51", "-1", "2.5", "x", ""] {
       result = run_command("oak north {usual} --spread {bad}")
       expect result.exit_code == 2 and result.stdout == "" and result.stderr.contains("--spread")
+    }
+  })
+}
+
+const this_year = "--season 2026 --season-limit 25 --run-limit 40 --run-length 3"
+
+const sprouting = """
+  season 2026
+  branch trunk 50
+    branch limb 20 on trunk
+      branch sprouted 15 on limb
+    branch sprout-2 8 on trunk
+    branch sprout-10 4 on trunk
+    branch sprout-1 2 on trunk
+    branch Sprout-9 1 on trunk
+    branch sprout-3 5 on trunk
+  dead sprout-3
+
+  """
+
+test "a pattern covers the branches whose names begin with it, even dead ones" with scenarios {
+  with_tool(() => {
+    stdout = """
+      Dose: 14.00% of the live crown (14.00 of 100.00)
+        sprout-3 is dead wood, and adds nothing
+
+                     Earlier  With plan  Allowed   Crown   Share   Limit
+      season 2026       0.00      14.00    25.00  100.00  14.00%  25.00%
+      run 2024-2026     0.00      14.00    40.00  100.00  14.00%  40.00%
+
+      FITS: the plan is within both limits.
+
+      """
+    expect run_command("- sprout-* {this_year}", input: sprouting)
+      == CommandResult { exit_code: 0, stdout }
+  })
+}
+
+test "patterns can be mixed with names and with each other" with scenarios {
+  with_tool(() => {
+    stdout = """
+      Dose: 22.00% of the live crown (22.00 of 100.00)
+
+                     Earlier  With plan  Allowed   Crown   Share   Limit
+      season 2026       0.00      22.00    20.00  100.00  22.00%  20.00%
+      run 2024-2026     0.00      22.00    40.00  100.00  22.00%  40.00%
+
+      Over the limit for season 2026 by 2.00 of foliage (2.00 percentage points).
+      REFUSED: the plan doesn't fit the limits.
+
+      """
+    expect run_command(
+      "- Sp* sprouted sprout-1* --season 2026 --season-limit 20 --run-limit 40 --run-length 3",
+      input: sprouting,
+    ) == CommandResult { exit_code: 1, stdout }
+  })
+}
+
+test "each of a pattern's branches gets a season of its own" with scenarios {
+  with_tool(() => {
+    stdout = """
+      season 2026: 10.00 of 100.00, season share 10.00%, run share 10.00%
+        sprout-1 2.00
+        sprout-2 8.00
+        sprout-3 0.00 (dead wood)
+      season 2027: 4.00 of 90.00, season share 4.45%, run share 14.00%
+        sprout-10 4.00
+      FITS: every cut has a season.
+
+      """
+    expect run_command(
+      "- sprout-1 sprout-* --season 2026 --season-limit 10 --run-limit 40 --run-length 3 --spread 3",
+      input: sprouting,
+    ) == CommandResult { exit_code: 0, stdout }
+  })
+}
+
+test "* alone covers all that's left of the tree" with scenarios {
+  with_tool(() => {
+    record = sprouting + "cut limb\n"
+    stdout = """
+      Dose: 100.00% of the live crown (65.00 of 65.00)
+        sprout-3 is dead wood, and adds nothing
+
+                     Earlier  With plan  Allowed   Crown    Share   Limit
+      season 2027       0.00      65.00    16.25   65.00  100.00%  25.00%
+      run 2025-2027    35.00     100.00    40.00  100.00  100.00%  40.00%
+
+      Over the limit for season 2027 by 48.75 of foliage (75.00 percentage points).
+      Over the limit for run 2025-2027 by 60.00 of foliage (60.00 percentage points).
+      REFUSED: the plan doesn't fit the limits.
+
+      """
+    expect run_command("- * {usual}", input: record) == CommandResult { exit_code: 1, stdout }
+  })
+}
+
+const tagged = """
+  season 2026
+  branch trunk 60
+  branch tag* 10 on trunk
+  branch tag*b 5 on trunk
+  branch tag2 25 on trunk
+  """
+
+test "a branch whose name ends in * is cut alone" with scenarios {
+  with_tool(() => {
+    stdout = """
+      Dose: 10.00% of the live crown (10.00 of 100.00)
+
+                     Earlier  With plan  Allowed   Crown   Share   Limit
+      season 2026       0.00      10.00    25.00  100.00  10.00%  25.00%
+      run 2024-2026     0.00      10.00    40.00  100.00  10.00%  40.00%
+
+      FITS: the plan is within both limits.
+
+      """
+    expect run_command("- tag* {this_year}", input: tagged)
+      == CommandResult { exit_code: 0, stdout }
+  })
+}
+
+test "only a word's last * makes it a pattern" with scenarios {
+  with_tool(() => {
+    stdout = """
+      Dose: 15.00% of the live crown (15.00 of 100.00)
+
+                     Earlier  With plan  Allowed   Crown   Share   Limit
+      season 2026       0.00      15.00    25.00  100.00  15.00%  25.00%
+      run 2024-2026     0.00      15.00    40.00  100.00  15.00%  40.00%
+
+      FITS: the plan is within both limits.
+
+      """
+    expect run_command("- tag** {this_year}", input: tagged)
+      == CommandResult { exit_code: 0, stdout }
+  })
+}
+
+test "a pattern that matches no branch exits with 2, and gives no dose" with scenarios {
+  spread_option = each("", " --spread 3")
+  with_tool(() => {
+    expect run_command("- limb sprot-* {usual}{spread_option}", input: sprouting)
+      == wrong_input("there is no branch named 'sprot-*'")
+  })
+}
+
+test "a pattern that matches only removed branches is as good as no word" with scenarios {
+  rest = each("", "west ", "--spread 3 ", "west --spread 3 ")
+  with_tool(() => {
+    expect run_command("oak south-* {rest}{usual}") == run_command("oak {rest}{usual}")
+  })
+}
+
+test "patterns get the same answer as the names that the model types for them" (trial: PatternTrial)
+    with scenarios {
+  (written, typed) = trial.wordings()
+  with_tool(() => {
+    for options in [usual, "{usual} --spread 3"] {
+      expect run_command("- {options} {written.cuts}", input: written.file)
+        == run_command("- {options} {typed.cuts}", input: typed.file)
     }
   })
 }

@@ -63,6 +63,26 @@ fn Model.cut(edit self, cuts: [Text]) -> Int {
 
 fn Model.find(self, name: Str) -> Int? { @wood.find_where(wood => wood.name == name) }
 
+// The names that the user would have typed without patterns. A misspelling stays as it is.
+fn Model.typed(self, words: [Text]) -> List<Text> {
+  var names = List<Text>()
+  for word in words {
+    family = @wood.filter(wood => {
+      List
+        .filled_by(wood.name.size + 1, end => end)
+        .any(end => concat([wood.name.bytes[..end], "*"]) == word.bytes)
+    })
+
+    if @find(word) is not none or family.is_empty() {
+      names.push(word)
+    } else {
+      names += family.filter(wood => not wood.is_gone).map(wood => wood.name)
+    }
+  }
+
+  names
+}
+
 // Returns the model after one line of the record, or none if that line is a mistake.
 fn Model.after(self, words: [Text]) -> Model? {
   var next = copy self
@@ -439,6 +459,54 @@ pub fn Job.output(self) -> (Text, u8) {
 
   if left_over.is_empty() { return (text + "FITS: every cut has a season.\n", 0) }
   (text + "REFUSED: some cuts are left over.\n", 1)
+}
+
+// These begin with one another, differ only in case, and have a * in every place.
+const kindred_names: List<Text> = [
+  "ab", "b", "aba", "Ab", "a", "a*b", "ba", "éa", "a*", "aa", "è", "*a", "ab*", "bb", "a**", "*",
+]
+
+// Makes a word from a branch's name: all of it, or its first few characters and a *.
+data Word { pick: u8, kept: Few? }
+
+type Event = add(name: u8, parent: u8?) | die(pick: u8) | cut(first: Word, second: Word?)
+
+pub data PatternTrial { events: List<Event>, cuts: List<Word> }
+
+// A record and a plan's cuts, as they'd be given to the command.
+pub data Wording { file: Text, cuts: Text }
+
+fn Model.spell(self, word: Word) -> Text {
+  name = @pick(word.pick)
+  kept = word.kept else return name
+  name.char_list().first_items(kept).map(char => "{char}").join("") + "*"
+}
+
+fn Model.add_kindred(edit self, pick: u8, parent: u8?) {
+  name = kindred_names[Int(pick) % kindred_names.size]
+  place = if parent is some(chosen) { " on {@pick(chosen)}" } else { "" }
+  @write("branch {name} {@wood.size + 1}{place}")
+}
+
+// Returns the trial as it's written with patterns, and with each name typed out.
+pub fn PatternTrial.wordings(self) -> (Wording, Wording) {
+  var model = Model { season: 2026, lines: ["season 2026"] }
+  for at in 0..7 {
+    model.add_kindred(u8(at), if at < 5 { none } else { u8(at - 5) })
+  }
+
+  for event in @events {
+    match event {
+      :add(name, parent) => model.add_kindred(name, parent)
+      :die(pick) => model.write("dead {model.pick(pick)}")
+      :cut(first, second) =>
+        model.write("cut {model.pick(first.pick)} {model.pick((second else first).pick)}")
+    }
+  }
+
+  words = @cuts.first_items(3).map(word => model.spell(word))
+  file = model.lines.join("\n")
+  (Wording { file, cuts: words.join(" ") }, Wording { file, cuts: model.typed(words).join(" ") })
 }
 
 // Lines that are wrong whatever has become of the branch that's picked.
