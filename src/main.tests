@@ -412,6 +412,33 @@ test "only a word's last * makes it a pattern" with scenarios {
   })
 }
 
+test "last year's pattern counts toward the run, and leaves this year's sprouts" with scenarios {
+  with_tool(() => {
+    record = sprouting
+      + "cut sprout-*\nseason 2027\nbranch sprout-4 9 on trunk\nbranch sprout-5 3 on trunk\n"
+    stdout = """
+      Dose: 12.25% of the live crown (12.00 of 98.00)
+
+                     Earlier  With plan  Allowed   Crown   Share   Limit
+      season 2027       0.00      12.00    24.50   98.00  12.25%  25.00%
+      run 2025-2027    14.00      26.00    25.00  100.00  26.00%  25.00%
+
+      Over the limit for run 2025-2027 by 1.00 of foliage (1.00 percentage points).
+      REFUSED: the plan doesn't fit the limits.
+
+      """
+    expect run_command("- sprout-* {usual.replace("40", "25")}", input: record)
+      == CommandResult { exit_code: 1, stdout }
+  })
+}
+
+test "a dead line takes no pattern" with scenarios {
+  with_tool(() => {
+    expect run_command("- limb {this_year}", input: sprouting + "dead sprout-*\n")
+      == wrong_input("line 11: there is no branch named 'sprout-*'")
+  })
+}
+
 test "a pattern that matches no branch exits with 2, and gives no dose" with scenarios {
   spread_option = each("", " --spread 3")
   with_tool(() => {

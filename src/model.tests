@@ -15,6 +15,7 @@ type Step =
   | die(pick: u8)
   | cut(first: u8, second: u8?)
   | cut_with_repeats(repeated: u8, times: u8, last: u8)
+  | cut_by_pattern(pick: u8)
 
 type Few = Int where 0 <= it <= 3
 type Hundredths = Int where 0 <= it <= 10_000
@@ -111,8 +112,9 @@ fn Model.after(self, words: [Text]) -> Model? {
       }
     }
     ["cut", _, ..] => {
-      if words[1..].any(name => @find(name) is none) { return none }
-      removed = next.cut(words[1..])
+      names = @typed(words[1..])
+      if names.any(name => @find(name) is none) { return none }
+      removed = next.cut(names)
       if removed > 0 {
         next.past.push(PastCut { season: @season, crown_before: @crown(), removed })
       }
@@ -152,6 +154,7 @@ fn Model.take_step(edit self, step: Step) {
     :cut(first, second) => "cut {@pick(first)} {@pick(second else first)}"
     :cut_with_repeats(repeated, times, last) =>
       "cut {(@pick(repeated) + " ").repeat(times)}{@pick(last)}"
+    :cut_by_pattern(pick) => "cut {@pick(pick)}*"
   })
 }
 
@@ -495,18 +498,29 @@ pub fn PatternTrial.wordings(self) -> (Wording, Wording) {
     model.add_kindred(u8(at), if at < 5 { none } else { u8(at - 5) })
   }
 
+  var typed_lines = copy model.lines
   for event in @events {
+    count = model.lines.size
     match event {
       :add(name, parent) => model.add_kindred(name, parent)
       :die(pick) => model.write("dead {model.pick(pick)}")
-      :cut(first, second) =>
-        model.write("cut {model.pick(first.pick)} {model.pick((second else first).pick)}")
+      :cut(first, second) => {
+        words: List<Text> = [model.spell(first), model.spell(second else first)]
+        names = model.typed(words)
+        model.write("cut {words.join(" ")}")
+        if not names.is_empty() { typed_lines.push("cut {names.join(" ")}") }
+        continue
+      }
     }
+
+    typed_lines.extend(model.lines[count..])
   }
 
-  words = @cuts.first_items(3).map(word => model.spell(word))
-  file = model.lines.join("\n")
-  (Wording { file, cuts: words.join(" ") }, Wording { file, cuts: model.typed(words).join(" ") })
+  cuts = @cuts.first_items(3).map(word => model.spell(word))
+  (
+    Wording { file: model.lines.join("\n"), cuts: cuts.join(" ") },
+    Wording { file: typed_lines.join("\n"), cuts: model.typed(cuts).join(" ") },
+  )
 }
 
 // Lines that are wrong whatever has become of the branch that's picked.
@@ -521,6 +535,13 @@ fn Model.slips(self, pick: u8) -> List<Text> {
     "cut {name},{name}",
     "cut {name} #{name}",
     "cut {@wood.size}",
+    "cut {@wood.size}*",
+    "cut {name}* x*",
+    "cut {name}**",
+    "cut *{name}",
+    "dead {name}*",
+    "foliage {name}* 1",
+    "branch x 1 on {name}*",
     "cut",
     "Cut {name}",
     "{name}",
@@ -663,8 +684,8 @@ fn Model.expect_same_as(self, record: Record) {
 }
 
 // What a slip of the hand, an editor or a bad copy might leave in a record.
-pub const stray_texts: List<Text> =
-  line_breaks + ["", "\n", " ", "\t", "\u{a0}", "\u{0}", "#", " # ", "x", "0", "9", "-", ".", "e"]
+pub const stray_texts: List<Text> = line_breaks
+  + ["", "\n", " ", "\t", "\u{a0}", "\u{0}", "#", " # ", "x", "0", "9", "-", ".", "e", "*"]
 
 data Damage { position: u16, bytes_lost: Few, stray: u8 }
 
@@ -682,4 +703,11 @@ test "a damaged history is refused or read just as the model reads it" (
     bytes = concat([bytes[..max(end - damage.bytes_lost, 0)], stray, bytes[end..]])
     expect_same_reading(bytes.utf8_lossy())
   }
+}
+
+test "a record with patterns is read just as the model reads it" (trial: PatternTrial, stray: u8) {
+  (written, typed) = trial.wordings()
+  expect record_file.read(written.file) == record_file.read(typed.file)
+  expect_same_reading(written.file)
+  expect_same_reading("{written.file}\ncut {kindred_names[Int(stray) % kindred_names.size]}*")
 }

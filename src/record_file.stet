@@ -96,7 +96,7 @@ fn apply(edit record: Record, words: [Str]) {
       record.add_branch(name, read_foliage(foliage), parent)
     ["foliage", name, foliage] => record.set_foliage(name, read_foliage(foliage))
     ["dead", name] => record.mark_dead(name)
-    ["cut", _, ..] => record.cut(words[1..].map(name => Text(name)))
+    ["cut", _, ..] => record.cut(record.tree.expand(words[1..].map(word => Text(word))))
     else => {
       keyword = Keyword.from_name(words[0]) else fail SyntaxError.unknown_word(words[0])
       fail SyntaxError.misused(keyword)

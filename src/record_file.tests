@@ -35,6 +35,29 @@ test "each line does what the library's call does" {
   expect read("\u{feff}" + every_event.replace("\n", "\r\n")) == record
 }
 
+const sprouts = "season 1\nbranch limb 50\nbranch s1 1 on limb\nbranch s2 2\nbranch top 40\n"
+
+test "a line's patterns and names are one cut, as if each name had been typed" {
+  expect read(sprouts + "cut s* top s2*") == read(sprouts + "cut s1 s2 top")
+  expect read(sprouts + "cut *") == read(sprouts + "cut limb s2 top")
+}
+
+test "a pattern covers only the branches above its line" {
+  expect read(sprouts + "cut s*\nbranch s3 4") == read(sprouts + "cut s1 s2\nbranch s3 4")
+  expect read(sprouts + "cut s*\nbranch s3 4\ncut s*")
+    == read(sprouts + "cut s1 s2\nbranch s3 4\ncut s3")
+  expect error_in(sprouts + "cut x*\nbranch x1 4") == "line 6: there is no branch named 'x*'"
+}
+
+test "a pattern whose branches have all gone cuts nothing" {
+  earlier = sprouts + each("cut s*\n", "cut *\n", "cut s1*\n", "cut limb\n", "cut s1\n")
+  expect read(earlier + "cut s1*") == read(earlier)
+}
+
+test "a word is a pattern only until a branch has it as its name" {
+  expect read(sprouts + "cut s*\nbranch s* 3\nbranch s3 4\ncut s*\ncut s*").tree.live_crown == 94
+}
+
 test "a record begins with a season" {
   expect error_in("") == "there is no tree in it"
   expect error_in("# to do\n") == "there is no tree in it"
@@ -52,6 +75,10 @@ table Mistake  | line: Str                 | message: Str {
   minus_season | "season -1"               | "'-1' isn't a season: a whole number, such as 2025"
   past_season  | "season 2025"             | "season 2025 is before season 2026, which is already recorded"
   misspelled   | "cut south nroth"         | "there is no branch named 'nroth'"
+  no_match     | "cut s* nroth*"           | "there is no branch named 'nroth*'"
+  many_dead    | "dead n*"                 | "there is no branch named 'n*'"
+  many_regrown | "foliage n* 1"            | "there is no branch named 'n*'"
+  many_parents | "branch east 5 on n*"     | "there is no branch named 'n*'"
   reused_name  | "branch stub 1 on trunk"  | "there is already a branch named 'stub'"
   on_removed   | "branch sprout 1 on stub" | "branch 'stub' was removed earlier"
 }
