@@ -2,6 +2,7 @@
 // README.md describes the format.
 import unicode
 import ./amounts { Amount, Foliage, max_foliage }
+import ./name_index { NameIndex }
 import ./record { Record, Season }
 
 pub type ReadError = bad_line(number: Int, message: Text) | empty
@@ -48,13 +49,17 @@ table Keyword | operands: Str {
 }
 
 pub fn read(text: Str) -> Record fails ReadError {
-  var record: Record? = none
+  var record: Record? = none, names = NameIndex.new()
   for index, line in text.trim_prefix("\u{feff}").lines() {
     {
       refuse_stray_break(line)
       words = words_before_comment(line)
       if words.is_empty() { continue }
-      if edit record is some(started) { apply(edit started, words) } else { record = start(words) }
+      if edit record is some(started) {
+        apply(edit started, edit names, words)
+      } else {
+        record = start(words)
+      }
     } catch e {
       fail ReadError.bad_line(index + 1, "{e}")
     }
@@ -88,7 +93,7 @@ fn start(words: [Str]) -> Record {
   Record.new(read_season(number))
 }
 
-fn apply(edit record: Record, words: [Str]) {
+fn apply(edit record: Record, edit names: NameIndex, words: [Str]) {
   match words {
     ["season", number] => record.begin_season(read_season(number))
     ["branch", name, foliage] => record.add_branch(name, read_foliage(foliage))
@@ -96,7 +101,7 @@ fn apply(edit record: Record, words: [Str]) {
       record.add_branch(name, read_foliage(foliage), parent)
     ["foliage", name, foliage] => record.set_foliage(name, read_foliage(foliage))
     ["dead", name] => record.mark_dead(name)
-    ["cut", _, ..] => record.cut(record.tree.expand(words[1..].map(word => Text(word))))
+    ["cut", _, ..] => record.cut(names.take_cuts(record.tree, words[1..]))
     else => {
       keyword = Keyword.from_name(words[0]) else fail SyntaxError.unknown_word(words[0])
       fail SyntaxError.misused(keyword)

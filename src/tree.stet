@@ -273,9 +273,14 @@ fn Tree.names_for(self, word: Str) -> List<Text> {
 }
 
 // If a word is a pattern, returns all that comes before its last `*`. A branch's name never is one.
-fn Tree.prefix_of(self, word: Str) -> Str? {
+internal fn Tree.prefix_of(self, word: Str) -> Str? {
   prefix = try word.strip_suffix("*")
   if @positions.has(word) { none } else { prefix }
+}
+
+// The names of all but the first `count` branches that were added.
+internal fn Tree.names_from(self, count: Size) -> List<Text> {
+  @branches[count..].map(branch => branch.name)
 }
 
 fn Tree.position_of(self, name: Str) -> Size {

@@ -58,6 +58,22 @@ for parent in '1' 'i - 1' 'int(i * 0.5)'; do
   done
 done
 
+# One pattern covers a million branches, or all those that are left.
+assess deep 1 '*'
+expect_text 'Dose: 100.00% of the live crown (1000000.00 of 1000000.00)'
+assess wide 1 't*'
+expect_text 'Dose: 100.00% of the live crown (300000.00 of 300000.00)'
+
+# Patterns don't slow a long record either, whether each is new or the same one comes again.
+for pattern in '"s" i "-*"' '"s*"'; do
+  awk 'BEGIN {
+    print "season 1\nbranch last 7"
+    for (i = 1; i <= 300000; i++) print "branch s" i "-1 1\nbranch s" i "-2 1\ncut " '"$pattern"'
+  }' > sprouts
+  assess sprouts 1 last 's*'
+  expect_text 'Dose: 100.00% of the live crown (7.00 of 7.00)'
+done
+
 # Spreads a job on 2,000 branches, within a few seconds even on a slow machine.
 spread() {
   timeout 5 "$PROGRAM" "$@" --season 3 --run-length 20 --spread 20 > out || [ $? = 1 ]
