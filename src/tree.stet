@@ -262,9 +262,53 @@ pub fn Tree.foliage_taken_by(self, cuts: [Text]) -> Foliage fails TreeError {
 // Puts the names that each pattern stands for in its place, in the order that the branches were
 // added. A word that matches no branch at all is kept, so that a plan or a cut that has it is
 // refused like any other misspelling.
-pub fn Tree.expand(self, words: [Text]) -> List<Text> { words.flat_map(word => @names_for(word)) }
+pub fn Tree.expand(self, words: [Text]) -> List<Text> {
+  claim result == words.flat_map(word => @typed_out(word))
+
+  // A plan that names only branches, as every plan with an answer once had to, stays as it is.
+  claim if words.all(word => @has_branch(word)) { result == words }
+
+  // A misspelling is never dropped, and nothing else gives an unknown name.
+  claim result.all(name => @has_branch(name))
+    == words.all(word => @branches.any(branch => @covers(word, branch)))
+
+  // No branch that's still on the tree is missed, and none is taken that wasn't asked for.
+  claim every branch in @branches {
+    if branch.condition != :removed {
+      result.has(branch.name) == words.any(word => @covers(word, branch))
+    }
+  }
+
+  words.flat_map(word => @names_for(word))
+}
+
+spec fn Tree.is_pattern(self, word: Str) -> Bool {
+  word.bytes.last() == '*' and not @has_branch(word)
+}
+
+// Whether a word is this branch's name, or a pattern that it matches.
+spec fn Tree.covers(self, word: Str, branch: Branch) -> Bool {
+  if @is_pattern(word) {
+    branch.name.bytes.starts_with(word.bytes[..word.size - 1])
+  } else {
+    branch.name == word
+  }
+}
+
+// What the user would have typed in a word's place.
+spec fn Tree.typed_out(self, word: Text) -> List<Text> {
+  if @is_pattern(word) and @branches.any(branch => @covers(word, branch)) {
+    @branches
+      .filter(branch => @covers(word, branch) and branch.condition != :removed)
+      .map(branch => branch.name)
+  } else {
+    [word]
+  }
+}
 
 fn Tree.names_for(self, word: Str) -> List<Text> {
+  claim result == @typed_out(word)
+
   prefix = @prefix_of(word) else return [word]
   if not @branches.any(branch => branch.name.starts_with(prefix)) { return [word] }
   @branches
@@ -274,6 +318,9 @@ fn Tree.names_for(self, word: Str) -> List<Text> {
 
 // If a word is a pattern, returns all that comes before its last `*`. A branch's name never is one.
 internal fn Tree.prefix_of(self, word: Str) -> Str? {
+  claim (result is not none) == @is_pattern(word)
+  claim if result is some(start) { start.bytes == word.bytes[..word.size - 1] }
+
   prefix = try word.strip_suffix("*")
   if @positions.has(word) { none } else { prefix }
 }
