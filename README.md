@@ -34,11 +34,39 @@ earliest pruning that you want counted.
 | `branch NAME FOLIAGE on PARENT` | A live branch, and the foliage that it carries directly. Without `on PARENT`, it's a stem from the ground. |
 | `foliage NAME FOLIAGE` | A new estimate for a branch. Record regrowth with this, or with new branches. |
 | `dead NAME` | This branch is dead, and so is all that grows from it. |
-| `cut NAME...` | These were removed, with all that grows from them. |
+| `cut NAME...` | These were removed, with all that grows from them. A name may be a pattern. |
 
 Foliage is in any one unit that you like, with up to two decimal places. A name is one word.
 Indentation is ignored. A `#` begins a comment if it starts the line or stands alone. Lines end with
 LF or CR LF. Any other line break in the middle of one, such as a lone carriage return, is an error.
+
+## Naming a family of branches
+A word that ends in `*` is a pattern. It stands for the branches whose names begin with all that
+comes before that last `*`, in the order that the record lists them. So `sprout-*` covers `sprout-1`,
+`sprout-2` and so on, and `*` alone is the whole tree. Case matters, and a `*` anywhere else is an
+ordinary character.
+
+**Quote a pattern on the command line,** or your shell may swap it for the names of files. Here,
+`'s*'` stands for `south sprout stub`, and the report reads as if you had typed those:
+
+    $ tmp/dose examples/oak.txt 's*' --season 2027 --season-limit 30 --run-limit 60 --run-length 3
+    Dose: 25.56% of the live crown (23.00 of 90.00)
+      stub is dead wood, and adds nothing
+
+                   Earlier  With plan  Allowed   Crown   Share   Limit
+    season 2027       0.00      23.00    27.00   90.00  25.56%  30.00%
+    run 2025-2027    28.00      51.00    60.00  100.00  51.00%  60.00%
+
+    FITS: the plan is within both limits.
+
+- Patterns can be mixed with names and with each other. With `--spread`, each of a pattern's branches
+  is a cut of its own.
+- In the record, only `cut` lines take patterns. Write `cut sprout-*`, with no quotes. It covers only
+  the branches listed above that line.
+- A pattern covers dead wood, and skips branches that were removed earlier, as `south-low` was. If it
+  skips all its branches, it stands for none. One that matches no branch at all is an error.
+- A word that's exactly the name of a branch listed so far means that branch alone. If there's one
+  named `tag*`, write `tag**` for all those that begin with `tag*`.
 
 ## How a plan is judged
 The dose is measured against the live crown as it was last recorded.
@@ -82,7 +110,7 @@ would put the schedule over a limit, and "over by" is the largest excess for the
 smallest.
 
 A hundred cuts on 2,000 branches over 20 seasons take under a second. The time grows quickly with
-the number of cuts, and 500 can take over ten seconds.
+the number of cuts, and 500 can take over ten seconds, even if one pattern names them all.
 
 ## The library
 Add it to your Stet project with `stet add DIR arbor/dose`, where DIR is this folder and `arbor` is
@@ -107,6 +135,10 @@ test "a second year's pruning" {
 `dose.read_record` makes a Record from text, and `dose.report` words an assessment.
 `dose.spread(record, plan, limits, n)` returns a Schedule as data, with its `seasons` and the cuts
 that are `left_over`, and `dose.report_schedule` words it.
+
+`dose.read_record` takes patterns, but a Plan and a Record's methods take only names.
+`dose.expand(record, ["sprout-*", "north"])` turns words into those names. It keeps a word that
+matches no branch, so that `assess`, `spread` or `cut` then fails with `unknown_branch`.
 
 ## What's proved, and what's tested
 The proofs cover every call that returns. Overflow and indexes that aren't proved safe are checked at
@@ -133,6 +165,15 @@ Proved of a Record and its tree:
 - A plan gets no verdict exactly when it names an unknown branch, its season is past, or the foliage
   is too much to count.
 
+Proved of the patterns among the proposed cuts, and of `dose.expand`:
+
+- Each pattern gives way to exactly the names described above, in that order and in its place. So
+  they cost the same as if they had been typed.
+- A list of words that are all names of branches stays as it is.
+- The list has an unknown name afterward exactly when one of its words matched no branch.
+
+Patterns in the record's `cut` lines are looked up a quicker way, which is only tested.
+
 Proved of a schedule:
 
 - Each cut that's named appears in it exactly once, and no other cut does.
@@ -149,8 +190,8 @@ season has room for it, that naming more cuts at the end moves none, and the fig
 
 Proved of the command, once its options and the record have been read:
 
-- It assesses that record, with the cuts, the season and the limits in those options. With
-  `--spread N`, it spreads those cuts over N seasons instead.
+- It assesses that record, with the season and the limits in those options, and the cuts that their
+  names and patterns stand for. With `--spread N`, it spreads those cuts over N seasons instead.
 - An ordinary report ends with the excess over each limit that's broken, and then the verdict. A
   schedule's ends with FITS if no cut is left over, and otherwise with REFUSED.
 - It prints that report and exits with 0 for FITS or 1 for REFUSED, unless the write fails.
@@ -164,6 +205,7 @@ reader of its own:
 
 - On generated histories, the command's whole report or schedule, and its exit code, have to match
   the model's.
+- A record and a plan with patterns have to get the same answer as with the model's names typed out.
 - A wrong line that's put anywhere in such a history has to be refused, by its number.
 - A damaged record has to be refused at the same line as by the model, or give the same tree and
   past cuts.
@@ -173,5 +215,6 @@ against a time limit, and on a full disk. Another adds the library to a new proj
 library's example above.
 
 A slip that leaves a valid record can't be caught. That includes a wrong number, another branch's
-name, a missing line, a file that's cut short, and an event that's typed inside a comment. Nor can a
-`--season` that's too late, which leaves past cuts out of the run.
+name, a pattern that covers more or fewer branches than you meant, a missing line, a file that's cut
+short, and an event that's typed inside a comment. Nor can a `--season` that's too late, which leaves
+past cuts out of the run.
