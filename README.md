@@ -141,8 +141,8 @@ that are `left_over`, and `dose.report_schedule` words it.
 matches no branch, so that `assess`, `spread` or `cut` then fails with `unknown_branch`.
 
 ## What's proved, and what's tested
-The proofs cover every call that returns. Overflow and indexes that aren't proved safe are checked at
-run time.
+The proofs are about the answers that you get. They don't rule out a crash or a long wait. Arithmetic
+and indexes that aren't proved safe are checked as the program runs, and stop it if they go wrong.
 
 Proved of a Record and its tree:
 
@@ -156,29 +156,32 @@ Proved of a Record and its tree:
   an earlier season. A refused change leaves the Record as it was.
 - Only `begin_season` changes the season, and it changes nothing else.
 - A recorded cut adds to the history exactly what the crown lost, and nothing else changes the history.
-- The dose, the totals, the excess foliage and the verdict are as described above.
+- The dose, the totals, the excess foliage and the verdict follow "How a plan is judged".
 - Whatever the history, a plan that fits takes no more of today's crown than either limit, and the
   share for its season or its run is never below its dose.
-- If a plan that takes live foliage fits, then all that's taken from any cut in the season or the
-  run onward is within that limit for the crown that stood before the cut.
+- Regrowth never excuses an earlier cut in the run. If a plan takes live foliage and fits, then that
+  cut, the later ones and the plan are together within the run's limit, measured against the crown
+  just before that cut. The same goes for the season and its limit.
 - A refused plan has an excess above 0, both in foliage and in percentage points.
 - A plan gets no verdict exactly when it names an unknown branch, its season is past, or the foliage
   is too much to count.
 
 Proved of the patterns among the proposed cuts, and of `dose.expand`:
 
-- Each pattern gives way to exactly the names described above, in that order and in its place. So
-  they cost the same as if they had been typed.
+- Each pattern is replaced by exactly the names that "Naming a family of branches" describes, in the
+  record's order. So they cost the same as if they had been typed.
 - A list of words that are all names of branches stays as it is.
-- The list has an unknown name afterward exactly when one of its words matched no branch.
+- A word that matches no branch is never dropped, so it's an error. No other word gives an unknown
+  name.
 
 Patterns in the record's `cut` lines are looked up a quicker way, which is only tested.
 
 Proved of a schedule:
 
-- Each cut that's named appears in it exactly once, and no other cut does.
-- Its seasons run on from the plan's own, and there are at most N. A left-over cut has an excess
-  above 0, for one of the N seasons.
+- Each cut that's named appears exactly once, in a season or as left over, and no other cut does.
+- Its seasons run on from the plan's own, and there are at most N.
+- A left-over cut shows an "over by" above 0, and one of the N seasons. That they're the right figure
+  and the right season is only tested.
 - There's no schedule if no cut is named, a branch is unknown, the season is past, or the last season
   is too late to count. The only other failure is foliage that's too much to count.
 
@@ -186,12 +189,13 @@ Checked on every call: each season's cuts are assessed as an ordinary plan, and 
 copy of the record. If one season didn't fit, the call would panic and give no schedule.
 
 Only tested: that each cut gets the season described above, that a cut is left over only if no
-season has room for it, that naming more cuts at the end moves none, and the figures beside each cut.
+season has room for it, that naming more cuts at the end moves none, and the figures beside each
+season and each cut.
 
-Proved of the command, once its options and the record have been read:
+Proved of the command, once its options have been read:
 
-- It assesses that record, with the season and the limits in those options, and the cuts that their
-  names and patterns stand for. With `--spread N`, it spreads those cuts over N seasons instead.
+- It assesses the record that it read, with your season and limits, and the cuts that your names and
+  patterns stand for. With `--spread N`, it spreads those cuts over N seasons instead.
 - An ordinary report ends with the excess over each limit that's broken, and then the verdict. A
   schedule's ends with FITS if no cut is left over, and otherwise with REFUSED.
 - It prints that report and exits with 0 for FITS or 1 for REFUSED, unless the write fails.
@@ -199,9 +203,10 @@ Proved of the command, once its options and the record have been read:
   exits with 2.
 
 Only tested: reading the record and the command line, the report's first lines and its table, a
-schedule's other lines, and the wording of errors. So it's tested, and not proved, that a mistake in
-the record's text is an error and never a smaller dose. The tests use a separate model, which has a
-reader of its own:
+schedule's lines before the verdict, the wording of errors, and that `dose.expand`, `dose.spread` and
+the two report functions hand your arguments unchanged to the proved code. So it's tested, and not
+proved, that an invalid line in the record is an error and never a smaller dose. The tests use a
+separate model, which has a reader of its own:
 
 - On generated histories, the command's whole report or schedule, and its exit code, have to match
   the model's.
