@@ -49,3 +49,49 @@ options are `--season 2027 --season-limit 25 --run-limit 40 --run-length 3`.
    branch x 1 / branch b 10 / foliage t 1 / cut x / season 2027 / foliage t 89`, the plan `b` is over
    by 51.67 percentage points, though the crown has grown back. Without `cut x` it FITS. This is
    rule 10, and errs on the safe side.
+
+## 2027-01-06, second review, at 742b042
+**No bug found.**
+
+Tried, where the first review didn't look:
+- 600 long records, some of over 4,000 branches, with overlapping patterns in their `cut` lines. The
+  names had long shared beginnings, control characters and the edges of Unicode. Each got the same
+  report as with its names typed out, from this build and from the last one without patterns (f423ca5).
+- 400 schedules over 20 to 50 seasons, with foliage and seasons up to near their largest. I followed
+  each as ordinary plans, and every season fit, with the same totals and shares. Naming more cuts moved
+  none. One left-over cut from each refused job was tried in every season, and its "over by" and
+  season were right.
+- 8,000 spellings of a number, as foliage and as a limit, with exponents, long runs of zeros and values
+  just past 32, 64 and 128 bits. Each was read exactly, or rightly refused.
+- Closed and unwritable streams, a slow pipe, UTF-16, a file name that isn't UTF-8, a report added to
+  its own record, branches named like options or files, and 100,000 words on the command line.
+- From another project, a record that was read and then carried on by its methods. It gave the same
+  answers as the whole text. A caller can't change its tree or season directly.
+- Awkward jobs of 100 cuts on 2,000 branches took at most 0.33 s over 20 seasons, and 0.7 s over 50.
+
+### For the owner to decide
+The eight gaps above still stand, and these go on from them, with the same notation and options. Each
+was seen. None counts as a bug, since each follows a rule in README.md or NOTES.md, or is a slip that
+leaves valid input. The worst is first.
+
+9. **A pattern can miss a name that looks as if it matches.** Take `season 2027 / branch t 60 /
+   branch épi-1 10 / branch épi-2 30`. The plan `'épi-*'` is REFUSED at 40%. It FITS at 10% if the
+   second `é` is stored as `e` and a combining accent, which looks the same. So does `'s-*'`, with the
+   names `s-1` and `s-2`, if a no-break space follows the space before `s-2`, as pasted text may have.
+   Typing `s-1 s-2` is then an error, but the pattern gives no sign, and `cut s-*` loses a past cut.
+   Rereading the record won't show either slip. Should such names be refused, or match as they look?
+10. **Cutting a removed branch again in the record is passed over without a word.** After
+    `season 2024 / branch t 60 / branch a1 1 / branch b 10 / cut a1 / season 2027 / branch a2 30 /
+    cut a2`, the plan `b` is over by 15. If the last line is copied from 2024 as `cut a1`, it FITS.
+    A plan that names `a1` gets a remark, and `dead a1` is an error.
+11. **Two trees in one record are judged as one.** With `season 2027 / branch oak 60 /
+    branch low 40 on oak`, the plan `low` is REFUSED at 40%. Add a second tree's record,
+    `season 2027 / branch ash 100`, and it FITS at 20%, as the ash is taken for another stem.
+12. **With numbered branches, a forgotten N swallows the most urgent cut.** Take `season 2027 /
+    branch t 60 / branch 3 30 / branch 7 10`. `--spread 5 3 7` leaves branch 3 over, but
+    `--spread 3 7` schedules only branch 7, and says that "every cut has a season".
+13. **A fast-growing tree is held to its old size.** After `season 2025 / branch t 9 / branch a 1 /
+    cut a / season 2027 / foliage t 36 / branch b 4`, the plan `b` is REFUSED with a run share of 50%,
+    though each cut takes 10% of its own year's crown. A share can also pass 100%: coppicing 50 one year
+    and 60 the next shows 220%, which no limit allows. This is "How a plan is judged", and errs on the
+    safe side.
