@@ -447,10 +447,63 @@ test "a pattern that matches no branch exits with 2, and gives no dose" with sce
   })
 }
 
-test "a pattern that matches only removed branches is as good as no word" with scenarios {
-  rest = each("", "west ", "--spread 3 ", "west --spread 3 ")
+const resprouted = """
+  season 2026
+  branch trunk 70
+  branch sprout-1 1 on trunk
+  cut sprout-*
+  season 2027
+  branch Sprout-2 30 on trunk
+  branch low 10 on trunk
+
+  """
+
+test "a pattern that matches only removed branches exits with 2, and gives no dose" with scenarios {
+  rest = each("", "low ", "--spread 3 ", "low --spread 3 ")
   with_tool(() => {
-    expect run_command("oak south-* {rest}{usual}") == run_command("oak {rest}{usual}")
+    expect run_command("- Sprout-* {rest}{usual}", input: resprouted).exit_code == 1
+    expect run_command("- sprout-* {rest}{usual}", input: resprouted)
+      == wrong_input("the pattern 'sprout-*' matches nothing still on the tree")
+  })
+}
+
+test "a cut line's pattern that matches only removed branches exits with 2" with scenarios {
+  with_tool(() => {
+    expect run_command("- low {usual}", input: resprouted + "cut sprout-*\n")
+      == wrong_input("line 8: the pattern 'sprout-*' matches nothing still on the tree")
+  })
+}
+
+test "a line's words may overlap, dead wood is a match, and a removed branch may be named"
+    with scenarios {
+  with_tool(() => {
+    record = """
+      season 2026
+      branch trunk 70
+      branch limb 12 on trunk
+      branch sprout-1 5 on limb
+      branch sprout-2 3 on limb
+      branch low 10 on trunk
+      branch stub-1 0 on trunk
+      dead stub-1
+      cut limb sprout-* spr*
+      season 2027
+      cut sprout-2
+      """
+    stdout = """
+      Dose: 12.50% of the live crown (10.00 of 80.00)
+        stub-1 is dead wood, and adds nothing
+        sprout-1 was removed earlier, and adds nothing
+
+                     Earlier  With plan  Allowed   Crown   Share   Limit
+      season 2027       0.00      10.00    20.00   80.00  12.50%  25.00%
+      run 2025-2027    20.00      30.00    40.00  100.00  30.00%  40.00%
+
+      FITS: the plan is within both limits.
+
+      """
+    expect run_command("- s* sprout-1 low {usual}", input: record)
+      == CommandResult { exit_code: 0, stdout }
   })
 }
 
