@@ -512,8 +512,13 @@ test "patterns get the same answer as the names that the model types for them" (
   (written, typed) = trial.wordings()
   with_tool(() => {
     for options in [usual, "{usual} --spread 3"] {
-      expect run_command("- {options} {written.cuts}", input: written.file)
-        == run_command("- {options} {typed.cuts}", input: typed.file)
+      expected = if trial.spent_pattern() is some(word) {
+        wrong_input("the pattern '{word}' matches nothing still on the tree")
+      } else {
+        run_command("- {options} {typed.cuts}", input: typed.file)
+      }
+
+      expect run_command("- {options} {written.cuts}", input: written.file) == expected
     }
   })
 }

@@ -64,7 +64,8 @@ fn Model.cut(edit self, cuts: [Text]) -> Int {
 
 fn Model.find(self, name: Str) -> Int? { @wood.find_where(wood => wood.name == name) }
 
-// The names that the user would have typed without patterns. A misspelling stays as it is.
+// The names that the user would have typed without patterns. A word that stands for no branch stays
+// as it is.
 fn Model.typed(self, words: [Text]) -> List<Text> {
   var names = List<Text>()
   for word in words {
@@ -74,10 +75,11 @@ fn Model.typed(self, words: [Text]) -> List<Text> {
         .any(end => concat([wood.name.bytes[..end], "*"]) == word.bytes)
     })
 
-    if @find(word) is not none or family.is_empty() {
+    standing = family.filter(wood => not wood.is_gone).map(wood => wood.name)
+    if @find(word) is not none or standing.is_empty() {
       names.push(word)
     } else {
-      names += family.filter(wood => not wood.is_gone).map(wood => wood.name)
+      names += standing
     }
   }
 
@@ -491,8 +493,8 @@ fn Model.add_kindred(edit self, pick: u8, parent: u8?) {
   @write("branch {name} {@wood.size + 1}{place}")
 }
 
-// Returns the trial as it's written with patterns, and with each name typed out.
-pub fn PatternTrial.wordings(self) -> (Wording, Wording) {
+// Returns the model after the trial's events, and its lines with each name typed out.
+fn PatternTrial.history(self) -> (Model, List<Text>) {
   var model = Model { season: 2026, lines: ["season 2026"] }
   for at in 0..7 {
     model.add_kindred(u8(at), if at < 5 { none } else { u8(at - 5) })
@@ -508,7 +510,7 @@ pub fn PatternTrial.wordings(self) -> (Wording, Wording) {
         words: List<Text> = [model.spell(first), model.spell(second else first)]
         names = model.typed(words)
         model.write("cut {words.join(" ")}")
-        if not names.is_empty() { typed_lines.push("cut {names.join(" ")}") }
+        if model.lines.size > count { typed_lines.push("cut {names.join(" ")}") }
         continue
       }
     }
@@ -516,7 +518,24 @@ pub fn PatternTrial.wordings(self) -> (Wording, Wording) {
     typed_lines.extend(model.lines[count..])
   }
 
-  cuts = @cuts.first_items(3).map(word => model.spell(word))
+  (model, typed_lines)
+}
+
+fn PatternTrial.plan(self, model: Model) -> List<Text> {
+  @cuts.first_items(3).map(word => model.spell(word))
+}
+
+// The plan's first pattern that matches only removed branches. Each word is made from a branch's
+// name, so that's the only way for one to be wrong.
+pub fn PatternTrial.spent_pattern(self) -> Text? {
+  (model, _) = @history()
+  model.typed(@plan(model)).first_where(name => model.find(name) is none)
+}
+
+// Returns the trial as it's written with patterns, and with each name typed out.
+pub fn PatternTrial.wordings(self) -> (Wording, Wording) {
+  (model, typed_lines) = @history()
+  cuts = @plan(model)
   (
     Wording { file: model.lines.join("\n"), cuts: cuts.join(" ") },
     Wording { file: typed_lines.join("\n"), cuts: model.typed(cuts).join(" ") },
@@ -710,4 +729,12 @@ test "a record with patterns is read just as the model reads it" (trial: Pattern
   expect record_file.read(written.file) == record_file.read(typed.file)
   expect_same_reading(written.file)
   expect_same_reading("{written.file}\ncut {kindred_names[Int(stray) % kindred_names.size]}*")
+}
+
+test "each of a line's patterns needs a branch that stood before the line" (trial: PatternTrial) {
+  (model, _) = trial.history()
+  for pick in 0..model.wood.size {
+    pattern = model.spell(Word { pick: u8(pick), kept: 2 })
+    expect_same_reading("{model.lines.join("\n")}\ncut {trial.plan(model).join(" ")} {pattern}")
+  }
 }

@@ -272,6 +272,15 @@ pub fn Tree.expand(self, words: [Text]) -> List<Text> {
   claim result.all(name => @has_branch(name))
     == words.all(word => @branches.any(branch => @covers(word, branch)))
 
+  // No pattern vanishes. Each stands for a branch that's still on the tree, or there's an error.
+  claim if succeeds and result.all(name => @has_branch(name)) {
+    every word in words {
+      if @is_pattern(word) {
+        @branches.any(branch => @covers(word, branch) and branch.condition != :removed)
+      }
+    }
+  }
+
   // No branch that's still on the tree is missed, and none is taken that wasn't asked for.
   claim every branch in @branches {
     if branch.condition != :removed {
