@@ -1,9 +1,7 @@
 # Notes
 
 ## Open questions about the spec
-- Should a pattern be an error if every branch that it matches was removed earlier? For now it isn't,
-  just as naming a removed branch isn't. It stands for no branches, and the report doesn't mention
-  it. So if this year's sprouts were never recorded, `sprout-*` costs nothing.
+None.
 
 ## Rules that must always hold
 1. Cutting a branch costs all the live foliage on it and on everything that grows from it, and no
@@ -33,6 +31,8 @@
 16. A pattern's branches cost the same as if each name had been typed.
 17. A record and a plan that got an answer before there were patterns get the same answer. So a word
     that's exactly the name of a branch listed so far, even a removed one, means that branch alone.
+18. Every pattern stands for at least one branch that's still on the tree, alive or dead, or there's
+    an error. A `cut` line's patterns are judged on the tree as it stood before that line.
 
 ## Other rules that a user would notice
 - Limits have no defaults, and run from 0 to 100%, with up to two decimal places.
@@ -47,8 +47,6 @@
   be listed before its offshoots.
 - A pattern that matches no branch listed so far is a misspelling under rule 7, and gets the same
   error as an unknown name. That includes `*` on a tree with no branches.
-- If a pattern matches only removed branches, a `cut` line with nothing else changes nothing, and a
-  plan with nothing else has no cuts, which `--spread` refuses.
 - A dead branch that two of a plan's words cover is mentioned twice, as if it had been typed twice.
 - A partial cut is modeled by listing the part that would go as an offshoot. A lower `foliage`
   estimate shrinks the crown, and doesn't count as pruning.

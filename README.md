@@ -63,8 +63,10 @@ ordinary character.
   is a cut of its own.
 - In the record, only `cut` lines take patterns. Write `cut sprout-*`, with no quotes. It covers only
   the branches listed above that line.
-- A pattern covers dead wood, and skips branches that were removed earlier, as `south-low` was. If it
-  skips all its branches, it stands for none. One that matches no branch at all is an error.
+- A pattern covers dead wood, and skips branches that were removed earlier, as `south-low` was.
+- A pattern that matches nothing still on the tree is an error, though you may name a removed branch
+  outright. A `cut` line's patterns are judged on the tree as it stood before that line, so its words
+  may overlap.
 - A word that's exactly the name of a branch listed so far means that branch alone. If there's one
   named `tag*`, write `tag**` for all those that begin with `tag*`.
 
@@ -138,7 +140,8 @@ that are `left_over`, and `dose.report_schedule` words it.
 
 `dose.read_record` takes patterns, but a Plan and a Record's methods take only names.
 `dose.expand(record, ["sprout-*", "north"])` turns words into those names. It keeps a word that
-matches no branch, so that `assess`, `spread` or `cut` then fails with `unknown_branch`.
+matches no branch, so that `assess`, `spread` or `cut` then fails with `unknown_branch`. It fails
+with `spent_pattern` if a pattern matches only removed branches.
 
 ## What's proved, and what's tested
 The proofs are about the answers that you get. They don't rule out a crash or a long wait. Arithmetic
@@ -173,6 +176,8 @@ Proved of the patterns among the proposed cuts, and of `dose.expand`:
 - A list of words that are all names of branches stays as it is.
 - A word that matches no branch is never dropped, so it's an error. No other word gives an unknown
   name.
+- Each pattern stands for at least one branch that's still on the tree, or there's an error. `expand`
+  itself fails exactly when a pattern matches only removed branches.
 
 Patterns in the record's `cut` lines are looked up a quicker way, which is only tested.
 
@@ -199,8 +204,8 @@ Proved of the command, once its options have been read:
 - An ordinary report ends with the excess over each limit that's broken, and then the verdict. A
   schedule's ends with FITS if no cut is left over, and otherwise with REFUSED.
 - It prints that report and exits with 0 for FITS or 1 for REFUSED, unless the write fails.
-- If the record couldn't be read, or the plan gets no verdict or schedule, it prints no report and
-  exits with 2.
+- If the record couldn't be read, a pattern is refused, or the plan gets no verdict or schedule, it
+  prints no report and exits with 2.
 
 Only tested: reading the record and the command line, the report's first lines and its table, a
 schedule's lines before the verdict, the wording of errors, and that `dose.expand`, `dose.spread` and

@@ -41,7 +41,10 @@ pub fn read_record(text: Str) -> Record fails ReadError { record_file.read(text)
 
 // Turns a user's words into the names for a plan or a cut. A pattern such as `sprout-*` gives way
 // to the branches that it covers. A word that matches no branch is kept, for `assess` to fail on.
-pub fn expand(record: Record, words: [Text]) -> List<Text> { record.tree.expand(words) }
+// A pattern that matches only removed branches fails with `spent_pattern`.
+pub fn expand(record: Record, words: [Text]) -> List<Text> fails TreeError {
+  record.tree.expand(words)
+}
 
 // Words an assessment as the command does. It has to be the one for this plan, on this tree and
 // under these limits.

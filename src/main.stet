@@ -9,6 +9,7 @@ import ./record { Limits, Plan, Record, RunLength, Season }
 import ./record_file
 import ./report { report, report_schedule }
 import ./schedule { SeasonCount, spread }
+import ./tree { Tree }
 
 // Reports the share of a tree's live crown that cuts would take, and checks it against your limits.
 // Exits with 0 if the plan fits, 1 if it's refused, and 2 if the input is wrong.
@@ -54,9 +55,10 @@ fn run(options: Options) -> (Text, Bool) {
       and result.1 == found.left_over.is_empty()
   }
 
-  // A record that was read is always assessed or scheduled, and the answer is always reported.
+  // A record that was read is always assessed or scheduled, unless a pattern is refused, and the
+  // answer is always reported.
   claim after record_file.read(_) returned _ {
-    if options.spread is none { Record.assess called } else { spread called }
+    Tree.expand failed or if options.spread is none { Record.assess called } else { spread called }
   }
 
   claim succeeds
@@ -82,8 +84,9 @@ fn run(options: Options) -> (Text, Bool) {
 }
 
 spec fn is_asked_for(options: Options, record: Record, plan: Plan, limits: Limits) -> Bool {
+  names = record.tree.expand(options.cuts) catch _ { return false }
   plan.season == options.season
-    and plan.cuts == record.tree.expand(options.cuts)
+    and plan.cuts == names
     and limits.per_season == options.season_limit
     and limits.per_run == options.run_limit
     and limits.run_length == options.run_length

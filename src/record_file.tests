@@ -49,9 +49,16 @@ test "a pattern covers only the branches above its line" {
   expect error_in(sprouts + "cut x*\nbranch x1 4") == "line 6: there is no branch named 'x*'"
 }
 
-test "a pattern whose branches have all gone cuts nothing" {
+test "a pattern whose branches have all gone is an error, however they went" {
   earlier = sprouts + each("cut s*\n", "cut *\n", "cut s1*\n", "cut limb\n", "cut s1\n")
-  expect read(earlier + "cut s1*") == read(earlier)
+  expect error_in(earlier + each("cut s1*", "cut top s1* s1"))
+    == "line 7: the pattern 's1*' matches nothing still on the tree"
+  expect read(earlier + "cut s1") == read(earlier)
+}
+
+test "a wider pattern on the same line doesn't excuse one whose branches have all gone" {
+  expect error_in(sprouts + "cut limb\ncut " + each("s* s1*", "s1* s*"))
+    == "line 7: the pattern 's1*' matches nothing still on the tree"
 }
 
 test "a word is a pattern only until a branch has it as its name" {

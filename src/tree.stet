@@ -2,12 +2,13 @@
 // that it carries directly.
 import ./amounts { Amount, Foliage, max_foliage }
 
-// A case's text is the name of the branch at fault.
+// A case's text is the name of the branch at fault, or the pattern.
 pub type TreeError =
   | unknown_branch(Text)
   | duplicate_branch(Text)
   | dead_branch(Text)
   | removed_branch(Text)
+  | spent_pattern(Text)
   | too_much_foliage
 
 TreeError is Shown {
@@ -17,6 +18,7 @@ TreeError is Shown {
       :duplicate_branch(name) => "there is already a branch named '{name}'"
       :dead_branch(name) => "branch '{name}' is dead, so nothing can grow on it"
       :removed_branch(name) => "branch '{name}' was removed earlier"
+      :spent_pattern(word) => "the pattern '{word}' matches nothing still on the tree"
       :too_much_foliage => "the foliage adds up to more than {max_foliage.text().with_commas()}"
     }
   }
@@ -261,16 +263,19 @@ pub fn Tree.foliage_taken_by(self, cuts: [Text]) -> Foliage fails TreeError {
 
 // Puts the names that each pattern stands for in its place, in the order that the branches were
 // added. A word that matches no branch at all is kept, so that a plan or a cut that has it is
-// refused like any other misspelling.
-pub fn Tree.expand(self, words: [Text]) -> List<Text> {
-  claim result == words.flat_map(word => @typed_out(word))
+// refused like any other misspelling. A pattern that matches only removed branches is an error.
+pub fn Tree.expand(self, words: [Text]) -> List<Text> fails TreeError {
+  claim fails == words.any(word => @is_spent(word))
+  claim if succeeds { result == words.flat_map(word => @typed_out(word)) }
 
   // A plan that names only branches, as every plan with an answer once had to, stays as it is.
-  claim if words.all(word => @has_branch(word)) { result == words }
+  claim if words.all(word => @has_branch(word)) { succeeds and result == words }
 
   // A misspelling is never dropped, and nothing else gives an unknown name.
-  claim result.all(name => @has_branch(name))
-    == words.all(word => @branches.any(branch => @covers(word, branch)))
+  claim if succeeds {
+    result.all(name => @has_branch(name))
+      == words.all(word => @branches.any(branch => @covers(word, branch)))
+  }
 
   // No pattern vanishes. Each stands for a branch that's still on the tree, or there's an error.
   claim if succeeds and result.all(name => @has_branch(name)) {
@@ -282,9 +287,11 @@ pub fn Tree.expand(self, words: [Text]) -> List<Text> {
   }
 
   // No branch that's still on the tree is missed, and none is taken that wasn't asked for.
-  claim every branch in @branches {
-    if branch.condition != :removed {
-      result.has(branch.name) == words.any(word => @covers(word, branch))
+  claim if succeeds {
+    every branch in @branches {
+      if branch.condition != :removed {
+        result.has(branch.name) == words.any(word => @covers(word, branch))
+      }
     }
   }
 
@@ -304,6 +311,13 @@ spec fn Tree.covers(self, word: Str, branch: Branch) -> Bool {
   }
 }
 
+// Whether a word is a pattern that matches some branches, all of which were removed.
+spec fn Tree.is_spent(self, word: Str) -> Bool {
+  @is_pattern(word)
+    and @branches.any(branch => @covers(word, branch))
+    and not @branches.any(branch => @covers(word, branch) and branch.condition != :removed)
+}
+
 // What the user would have typed in a word's place.
 spec fn Tree.typed_out(self, word: Text) -> List<Text> {
   if @is_pattern(word) and @branches.any(branch => @covers(word, branch)) {
@@ -316,13 +330,21 @@ spec fn Tree.typed_out(self, word: Text) -> List<Text> {
 }
 
 fn Tree.names_for(self, word: Str) -> List<Text> {
-  claim result == @typed_out(word)
+  claim fails == @is_spent(word)
+  claim if succeeds { result == @typed_out(word) }
+  claim if succeeds {
+    every branch in @branches {
+      if branch.condition != :removed { result.has(branch.name) == @covers(word, branch) }
+    }
+  }
 
   prefix = @prefix_of(word) else return [word]
   if not @branches.any(branch => branch.name.starts_with(prefix)) { return [word] }
-  @branches
+  names = @branches
     .filter(branch => branch.name.starts_with(prefix) and branch.condition != :removed)
     .map(branch => branch.name)
+  if names.is_empty() { fail TreeError.spent_pattern(word) }
+  names
 }
 
 // If a word is a pattern, returns all that comes before its last `*`. A branch's name never is one.

@@ -114,7 +114,8 @@ test "a pattern covers dead wood, and skips what was removed" {
   tree.mark_dead("south")
   _ = tree.cut(["tip"])
   expect tree.expand(["*"]) == ["trunk", "north", "south"]
-  expect tree.expand(["tw*"]) == []
+  expect tree.expand(["s*"]) == ["south"]
+  expect tree.expand(["t*", "tw*"]) fails :spent_pattern("tw*")
   expect tree.expand(["twig"]) == ["twig"]
 }
 

@@ -62,6 +62,7 @@ test "a caller can turn words into the names for a plan" {
 
   misspelled = Plan { season: 2027, cuts: dose.expand(record, ["s*", "z*"]) }
   expect record.assess(misspelled, limits) fails TreeError.unknown_branch("z*")
+  expect dose.expand(record, ["s*", "n*"]) fails TreeError.spent_pattern("n*")
 }
 
 test "a caller can tell the failures apart" {

@@ -70,9 +70,17 @@ for pattern in '"s" i "-*"' '"s*"'; do
     print "season 1\nbranch last 7"
     for (i = 1; i <= 300000; i++) print "branch s" i "-1 1\nbranch s" i "-2 1\ncut " '"$pattern"'
   }' > sprouts
-  assess sprouts 1 last 's*'
+  assess sprouts 1 last 'l*'
   expect_text 'Dose: 100.00% of the live crown (7.00 of 7.00)'
+  assess sprouts 2 last 's*'
 done
+
+# Nor do many on one line, whether they overlap or are all wrong.
+{ cat wide; awk 'BEGIN { printf "cut"; for (i = 1; i <= 300000; i++) printf " t*" }'; } > crowded
+assess crowded 0 trunk
+expect_text 'Dose: 0.00% of the live crown (0.00 of 0.00)'
+awk 'BEGIN { for (i = 1; i <= 300000; i++) printf " x*" }' >> crowded
+assess crowded 2 trunk
 
 # Spreads a job on 2,000 branches, within a few seconds even on a slow machine.
 spread() {
