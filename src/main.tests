@@ -523,6 +523,17 @@ test "patterns get the same answer as the names that the model types for them" (
   })
 }
 
+test "an indented branch with no parent exits with 2, and gives no dose" with scenarios {
+  with_tool(() => {
+    record = "season 2027\nbranch trunk 80\n  branch limb 5 on trunk\n    branch tip 30"
+    expect run_command("- limb {usual}", input: "{record} on limb\n").stdout.contains(" 30.44% ")
+    expect run_command("- limb {usual}", input: "{record}\n") == wrong_input(
+      "line 4: this branch is indented, but has no 'on PARENT': "
+        + "name the parent or remove the indentation"
+    )
+  })
+}
+
 test "a reader that goes away ends the tool with 141" with scenarios {
   with_tool(() => {
     process = start_command("oak {usual}")
