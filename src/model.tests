@@ -649,12 +649,19 @@ fn words_in(line: Str) -> List<Text> {
 }
 
 fn read_by_model(text: Str) -> Reading {
-  var model: Model? = none
+  var model: Model? = none, branch_indents = List<Int>()
   for index, line in text.trim_prefix("\u{feff}").split('\n').list() {
     if looks_like_two(line) { return :wrong_line(index + 1) }
     words = words_in(line)
     if words.is_empty() { continue }
     if model is none and words[0] != "season" { return :wrong_line(index + 1) }
+    if words[0] == "branch" {
+      (margin, _) = line.cut_text("branch")
+      indent = margin.count(" ") + margin.count("\t")
+      branch_indents.push(indent)
+      if words.size < 5 and indent > branch_indents[0] { return :wrong_line(index + 1) }
+    }
+
     model = (model else Model { season: 0 }).after(words)
     if model is none { return :wrong_line(index + 1) }
   }
@@ -721,6 +728,38 @@ test "a damaged history is refused or read just as the model reads it" (
     stray = stray_texts[Int(damage.stray) % stray_texts.size]
     bytes = concat([bytes[..max(end - damage.bytes_lost, 0)], stray, bytes[end..]])
     expect_same_reading(bytes.utf8_lossy())
+  }
+}
+
+// An editor shows neither a form feed nor a stray carriage return as indentation.
+const margins: List<Text> = ["", " ", "\t", "  ", " \t", "\t\t\t", "\u{c}", "\r ", " \u{c}\t"]
+
+test "a history that's indented anyhow is read just as the model reads it" (
+  steps: List<Step>,
+  picks: [u8; 7],
+) {
+  var text = ""
+  for at, line in history(steps).lines {
+    text.add("{margins[Int(picks[at % picks.size]) % margins.size]}{line}\n")
+  }
+
+  expect_same_reading(text)
+}
+
+test "if offshoots are indented, no forgotten parent gets through" (steps: List<Step>, pick: u8) {
+  margin = margins[Int(pick) % margins.size]
+  lines = history(steps).lines.map(line => {
+    if line.contains(" on ") { "{margin} {line}" } else { "{margin}{line}" }
+  })
+
+  expect record_file.read(lines.join("\n")) == record_file.read(history(steps).lines.join("\n"))
+  for at, line in lines {
+    (stem, some(parent)) = line.cut_text(" on ") else continue
+    for slip in ["{stem}", "{stem} # on {parent}"] {
+      var faulty = copy lines
+      faulty[at] = slip
+      expect record_file.read(faulty.join("\n")) fails :bad_line(at + 1, _)
+    }
   }
 }
 
