@@ -29,7 +29,8 @@ None.
     over only if no season has room for it.
 15. Naming more cuts at the end never moves or displaces a cut that had a season.
 16. A pattern's branches cost the same as if each name had been typed.
-17. A record and a plan that got an answer before there were patterns get the same answer. So a word
+17. A record and a plan that got an answer before there were patterns get the same answer, unless a
+    line breaks a rule in README.md's "The record", which old records have to keep too. So a word
     that's exactly the name of a branch listed so far, even a removed one, means that branch alone.
 18. Every pattern stands for at least one branch that's still on the tree, alive or dead, or there's
     an error. A `cut` line's patterns are judged on the tree as it stood before that line.
@@ -45,6 +46,8 @@ None.
   one foliage or an offshoot is an error, and so is marking a removed branch dead.
 - A name is case-sensitive, and is never reused, even after its branch is removed. A parent has to
   be listed before its offshoots.
+- A line's indentation is all the spaces and tabs before its first word. A form feed or a stray
+  carriage return among them counts for nothing.
 - A pattern that matches no branch listed so far is a misspelling under rule 7, and gets the same
   error as an unknown name. That includes `*` on a tree with no branches.
 - A dead branch that two of a plan's words cover is mentioned twice, as if it had been typed twice.

@@ -37,8 +37,12 @@ earliest pruning that you want counted.
 | `cut NAME...` | These were removed, with all that grows from them. A name may be a pattern. |
 
 Foliage is in any one unit that you like, with up to two decimal places. A name is one word.
-Indentation is ignored. A `#` begins a comment if it starts the line or stands alone. Lines end with
-LF or CR LF. Any other line break in the middle of one, such as a lone carriage return, is an error.
+A `#` begins a comment if it starts the line or stands alone. Lines end with LF or CR LF. Any other
+line break in the middle of one, such as a lone carriage return, is an error.
+
+A `branch` line with no `on PARENT` is an error if it's indented further than the record's first
+`branch` line. Each leading space or tab counts as one. Otherwise indentation is ignored, so it never
+chooses a parent.
 
 ## Naming a family of branches
 A word that ends in `*` is a pattern. It stands for the branches whose names begin with all that
@@ -226,5 +230,5 @@ library's example above.
 
 A slip that leaves a valid record can't be caught. That includes a wrong number, another branch's
 name, a pattern that covers more or fewer branches than you meant, a missing line, a file that's cut
-short, and an event that's typed inside a comment. Nor can a `--season` that's too late, which leaves
-past cuts out of the run.
+short, an event that's typed inside a comment, and a forgotten parent on an unindented line. Nor can
+a `--season` that's too late, which leaves past cuts out of the run.

@@ -21,6 +21,7 @@ type SyntaxError =
   | stray_break(Char)
   | unknown_word(Text)
   | misused(Keyword)
+  | indented_stem
   | bad_foliage(Text)
   | bad_season(Text)
 
@@ -33,6 +34,8 @@ SyntaxError is Shown {
       :unknown_word(word) =>
         "'{word}' isn't one of {Keyword.all.map(known => known.name).join(", ")}"
       :misused(keyword) => "expected '{keyword.name} {keyword.operands}'"
+      :indented_stem => "this branch is indented, but has no 'on PARENT': "
+        + "name the parent or remove the indentation"
       :bad_foliage(word) => "'{word}' isn't an amount of foliage: a number from 0 to "
         + "{max_foliage.text().without_trailing_zeros().with_commas()}, with up to 2 decimal places"
       :bad_season(word) => "'{word}' isn't a season: a whole number, such as 2025"
@@ -49,7 +52,7 @@ table Keyword | operands: Str {
 }
 
 pub fn read(text: Str) -> Record fails ReadError {
-  var record: Record? = none, names = NameIndex.new()
+  var record: Record? = none, names = NameIndex.new(), first_indent: Int? = none
   for index, line in text.trim_prefix("\u{feff}").lines() {
     {
       refuse_stray_break(line)
@@ -60,6 +63,8 @@ pub fn read(text: Str) -> Record fails ReadError {
       } else {
         record = start(words)
       }
+
+      if words is ["branch", _, _] { refuse_indented_stem(line, edit first_indent) }
     } catch e {
       fail ReadError.bad_line(index + 1, "{e}")
     }
@@ -76,6 +81,18 @@ fn refuse_stray_break(line: Str) {
     if char is '\r' | '\u{b}' | '\u{c}' | '\u{85}' | '\u{2028}' | '\u{2029}' {
       fail SyntaxError.stray_break(char)
     }
+  }
+}
+
+// A stem that's indented further than the record's first branch, which is always a stem, looks like
+// an offshoot, but wouldn't go with the limb above it.
+fn refuse_indented_stem(line: Str, edit first_indent: Int?) {
+  margin = line.bytes[..line.size - line.trim_start().size]
+  indent = margin.count(byte => byte is ' ' | '\t')
+  if first_indent is some(first) {
+    if indent > first { fail SyntaxError.indented_stem }
+  } else {
+    first_indent = indent
   }
 }
 

@@ -112,6 +112,12 @@ test "a stray break at either end of a line hides nothing, and is allowed" {
   expect read("season 1\r\r\n\u{c}\n\rbranch b 90 # x\u{2028}\ncut b\r") == record
 }
 
+test "a stem may be indented as far as the first branch, and a tab counts as one" {
+  text = "\t\t\tseason 1\n  branch a 1\nbranch b 1\n\t\tbranch c 1\nbranch d 1 on c\n     cut d\n"
+  expect read(text) == read(text.lines().map(line => line.trim()).join("\n"))
+  expect error_in(text + " \t branch e 1").starts_with("line 7: this branch is indented")
+}
+
 test "foliage is never rounded or guessed" {
   word = each("-1", "1.005", "1,5", "lots", "1000000000000.01", "NaN")
   expect error_in("season 1\nbranch trunk {word}")
