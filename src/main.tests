@@ -534,6 +534,23 @@ test "an indented branch with no parent exits with 2, and gives no dose" with sc
   })
 }
 
+test "foliage that may have a point between its thousands exits with 2" with scenarios {
+  with_tool(() => {
+    expect run_command("- a {usual}", input: "season 2027\nbranch t 900\nbranch a 1.500\n")
+      == wrong_input(
+        "line 3: '1.500' isn't an amount of foliage: a number from 0 to 1,000,000,000,000, "
+          + "with up to 2 decimal places"
+      )
+  })
+}
+
+test "a limit may still end in extra zeros" with scenarios {
+  with_tool(() => {
+    padded = usual.replace("25", "25.000").replace("40", "40.0000")
+    expect run_command("oak north {padded}") == run_command("oak north {usual}")
+  })
+}
+
 test "a reader that goes away ends the tool with 141" with scenarios {
   with_tool(() => {
     process = start_command("oak {usual}")
