@@ -129,6 +129,10 @@ fn Model.after(self, words: [Text]) -> Model? {
 }
 
 fn foliage_in(word: Str) -> Int? {
+  if word.bytes.find_last_where(byte => not byte.is_digit()) is some(at) {
+    if word[at] == '.' and at + 3 < word.size { return none }
+  }
+
   hundredths = (try Number.read(word)).units
   if 0 <= hundredths <= most_foliage { hundredths } else { none }
 }

@@ -125,6 +125,26 @@ test "foliage is never rounded or guessed" {
       + "with up to 2 decimal places"
 }
 
+fn records_with(figure: Str) -> List<Text> {
+  lines: List<Text> = ["branch a {figure}", "branch a {figure} on t", "foliage t {figure}"]
+  lines.map(line => "season 1\nbranch t 900\n{line}")
+}
+
+test "a figure with its thousands set apart is never read as a smaller one" (above_999: u32) {
+  figure =
+    (1000 + Int(above_999) * each(1, 10, 1000)).with_commas().replace(",", each(".", ",", " "))
+  for text in records_with(figure) { expect read(text) fails :bad_line(3, _) }
+}
+
+test "each spelling of a figure is refused, or read just as the model reads it" {
+  whole = each("", "0", "1", "+1", "-0", "1200")
+  for fraction in ["", ".", ".5", ".50", ".000", ".500", ".125", ".5000"] {
+    for exponent in ["", "e0", "e3", "E+3", "e-1", "e003"] {
+      for text in records_with("{whole}{fraction}{exponent}") { expect_same_reading(text) }
+    }
+  }
+}
+
 test "a damaged record is refused, or read just as the model reads it" (
   position: u16,
   new_byte: u8?,
