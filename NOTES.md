@@ -38,7 +38,8 @@ None.
 ## Other rules that a user would notice
 - Limits have no defaults, and run from 0 to 100%, with up to two decimal places.
 - An option that is given twice is an error, even with the same value.
-- A point in a number is always the decimal point. `1.500` is 1.5, and `1.5e3` is 1500.
+- A number may have an exponent, so foliage of `1.125e3` is 1125. A limit, unlike foliage, may end in
+  extra zeros, so `25.000` is 25%.
 - Seasons are whole numbers from 0 and never go backward, in the record or from it to the plan. A
   season with nothing recorded still counts toward a run's length.
 - Past cuts are taken as fact, even if they broke a limit.

@@ -36,7 +36,12 @@ earliest pruning that you want counted.
 | `dead NAME` | This branch is dead, and so is all that grows from it. |
 | `cut NAME...` | These were removed, with all that grows from them. A name may be a pattern. |
 
-Foliage is in any one unit that you like, with up to two decimal places. A name is one word.
+Foliage is in any one unit that you like, with up to two decimal places. A figure that ends in a point
+and three or more digits is an error, even if they're zeros, since `1.500` may mean 1,500. Write `1500`
+or `1.50`.
+
+A name is one word.
+
 A `#` begins a comment if it starts the line or stands alone. Lines end with LF or CR LF. Any other
 line break in the middle of one, such as a lone carriage return, is an error.
 

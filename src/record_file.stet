@@ -132,6 +132,12 @@ fn read_season(word: Str) -> Season {
 }
 
 fn read_foliage(word: Str) -> Foliage {
+  // `Amount.read` would take 1.500 as 1.5, though it may mean 1,500.
+  (_, fraction) = word.cut_last('.')
+  if fraction is some(places) and places.size >= 3 and places.bytes.all(byte => byte.is_digit()) {
+    fail SyntaxError.bad_foliage(word)
+  }
+
   amount = Amount.read(word) else fail SyntaxError.bad_foliage(word)
   Foliage.of(amount) else fail SyntaxError.bad_foliage(word)
 }
