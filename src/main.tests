@@ -551,6 +551,42 @@ test "a limit may still end in extra zeros" with scenarios {
   })
 }
 
+test "a name that a pattern only seems to match exits with 2, and gives no dose" with scenarios {
+  (family, name, message) = each(
+    ("s-", "\u{a0}s-2", "has a white-space character (U+00A0)"),
+    ("s-", "\u{200b}s-2", "has an invisible character (U+200B)"),
+    ("épi-", "e\u{301}pi-2", "isn't in Unicode's composed form, NFC, at U+0065 U+0301"),
+  )
+  with_tool(() => {
+    record = "season 2027\nbranch t 60\nbranch {family}1 10\nbranch {name} 30\n"
+    expect run_command("- {family}* {usual}", input: record)
+      == wrong_input("line 4: this branch's name {message}")
+  })
+}
+
+test "other scripts, comments, exponents and evenly indented stems are allowed" with scenarios {
+  with_tool(() => {
+    record = """
+      season 2027
+        branch t 1.125e3   # 1.500\u{a0}m tall
+            branch épi-1 1.50 on t
+        branch épi-2 373.5
+      branch 枝 500
+      """
+    stdout = """
+      Dose: 18.75% of the live crown (375.00 of 2000.00)
+
+                     Earlier  With plan  Allowed    Crown   Share   Limit
+      season 2027       0.00     375.00   500.00  2000.00  18.75%  25.00%
+      run 2025-2027     0.00     375.00   800.00  2000.00  18.75%  40.00%
+
+      FITS: the plan is within both limits.
+
+      """
+    expect run_command("- épi-* {usual}", input: record) == CommandResult { exit_code: 0, stdout }
+  })
+}
+
 test "a reader that goes away ends the tool with 141" with scenarios {
   with_tool(() => {
     process = start_command("oak {usual}")
