@@ -88,6 +88,8 @@ fn Model.typed(self, words: [Text]) -> List<Text> {
 
 // Returns the model after one line of the record, or none if that line is a mistake.
 fn Model.after(self, words: [Text]) -> Model? {
+  if words is ["branch", new_name, ..] and not is_as_it_looks(new_name) { return none }
+
   var next = copy self
   match words {
     ["season", number] => {
@@ -126,6 +128,36 @@ fn Model.after(self, words: [Text]) -> Model? {
 
   is_name_reused = Set.of(next.wood.map(wood => wood.name)).size < next.wood.size
   if is_name_reused or next.crown() > most_foliage { none } else { next }
+}
+
+// The first and last code of each run of white-space, control or default-ignorable characters.
+const unseen_codes: List<(Int, Int)> = [
+  (0, 0x20),
+  (0x7f, 0xa0),
+  (0xad, 0xad),
+  (0x34f, 0x34f),
+  (0x61c, 0x61c),
+  (0x115f, 0x1160),
+  (0x1680, 0x1680),
+  (0x17b4, 0x17b5),
+  (0x180b, 0x180f),
+  (0x2000, 0x200f),
+  (0x2028, 0x202f),
+  (0x205f, 0x206f),
+  (0x3000, 0x3000),
+  (0x3164, 0x3164),
+  (0xfe00, 0xfe0f),
+  (0xfeff, 0xfeff),
+  (0xffa0, 0xffa0),
+  (0xfff0, 0xfff8),
+  (0x1bca0, 0x1bca3),
+  (0x1d173, 0x1d17a),
+  (0xe0000, 0xe0fff),
+]
+
+fn is_as_it_looks(name: Str) -> Bool {
+  name.char_list().all(char => not unseen_codes.any(((first, last)) => first <= Int(char) <= last))
+    and unicode.nfc(unicode.nfd(name)) == name
 }
 
 fn foliage_in(word: Str) -> Int? {

@@ -145,6 +145,28 @@ test "each spelling of a figure is refused, or read just as the model reads it" 
   }
 }
 
+test "the reader and the model agree on each character in a name" {
+  // The other planes have only ideographs, private characters or none.
+  plane = each(0, 1, 2, 14)
+  for code in plane * 0x10000..(plane + 1) * 0x10000 {
+    char = Char.of(u32(code)) else continue
+    expect_same_reading("season 1\nbranch {char}s 1")
+    expect_same_reading("season 1\nbranch t 1\nbranch e{char} 1 on t")
+  }
+}
+
+test "of the ways to store a name, only the composed one is allowed" (picks: [u8; 4]) {
+  pieces = "s é e\u{301} \u{323} Å \u{212b} 한 \u{1112}\u{1161} й".words().list()
+  name = picks.map(pick => pieces[Int(pick) % pieces.size]).join("")
+  composed = unicode.nfc(name)
+  expect read("season 1\nbranch {composed} 1").tree.expand(["*"]) == [composed]
+  for other in [name, unicode.nfd(name)] {
+    expect other == composed
+      or error_in("season 1\nbranch {other} 1")
+        .starts_with("line 2: this branch's name isn't in Unicode's composed form, NFC, at U+")
+  }
+}
+
 test "a damaged record is refused, or read just as the model reads it" (
   position: u16,
   new_byte: u8?,
