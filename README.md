@@ -40,7 +40,11 @@ Foliage is in any one unit that you like, with up to two decimal places. A figur
 and three or more digits is an error, even if they're zeros, since `1.500` may mean 1,500. Write `1500`
 or `1.50`.
 
-A name is one word.
+A name is one word, in any script. A pattern could miss one that isn't what it looks like, so a
+`branch` line is an error if its new name has a white-space, control or invisible (default-ignorable)
+character, or isn't in Unicode's composed form, NFC. The error says which, and gives the characters'
+codes. Zero-width joiners and variation selectors count as invisible, even inside an emoji. Comments
+aren't held to this rule.
 
 A `#` begins a comment if it starts the line or stands alone. Lines end with LF or CR LF. Any other
 line break in the middle of one, such as a lone carriage return, is an error.
@@ -147,7 +151,8 @@ test "a second year's pruning" {
 `dose.spread(record, plan, limits, n)` returns a Schedule as data, with its `seasons` and the cuts
 that are `left_over`, and `dose.report_schedule` words it.
 
-`dose.read_record` takes patterns, but a Plan and a Record's methods take only names.
+`dose.read_record` has the same rules as the command, and takes patterns. A Plan and a Record's methods
+take only names, which may be any text.
 `dose.expand(record, ["sprout-*", "north"])` turns words into those names. It keeps a word that
 matches no branch, so that `assess`, `spread` or `cut` then fails with `unknown_branch`. It fails
 with `spent_pattern` if a pattern matches only removed branches.
@@ -235,5 +240,6 @@ library's example above.
 
 A slip that leaves a valid record can't be caught. That includes a wrong number, another branch's
 name, a pattern that covers more or fewer branches than you meant, a missing line, a file that's cut
-short, an event that's typed inside a comment, and a forgotten parent on an unindented line. Nor can
-a `--season` that's too late, which leaves past cuts out of the run.
+short, an event that's typed inside a comment, a forgotten parent on an unindented line, and
+look-alike letters from different alphabets, such as a Cyrillic `а` for a Latin `a`. Nor can a
+`--season` that's too late, which leaves past cuts out of the run.

@@ -241,14 +241,6 @@ test "the whole schedule and the exit code match a simple model" (trial: SpreadT
   })
 }
 
-test "a schedule shows no control character from a name" with scenarios {
-  with_tool(() => {
-    record = "season 2026\nbranch a\u{1b} 1\nbranch b\u{1b} 99"
-    stdout = run_command("- a\u{1b} b\u{1b} {usual} --spread 1", input: record).stdout
-    expect stdout.contains("\n  a\u{fffd} 1.00\nleft over: b\u{fffd} 99.00,")
-  })
-}
-
 test "wrong input exits with 2, and gives no schedule" with scenarios {
   with_tool(() => {
     expect run_command("oak north nroth {usual} --spread 3")

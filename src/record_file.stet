@@ -22,6 +22,8 @@ type SyntaxError =
   | unknown_word(Text)
   | misused(Keyword)
   | indented_stem
+  | hidden_in_name(List<(Hidden, Char)>)
+  | uncomposed_name(part: Text)
   | bad_foliage(Text)
   | bad_season(Text)
 
@@ -29,18 +31,37 @@ SyntaxError is Shown {
   fn text(self) -> Text {
     match self {
       :no_season => "the record has to begin with a season, as in 'season 2025'"
-      :stray_break(char) => "there is a line break (U+{Int(char).hex(4).upper_ascii()}) inside "
+      :stray_break(char) => "there is a line break ({code_of(char)}) inside "
         + "this line: end each line with LF or CR LF"
       :unknown_word(word) =>
         "'{word}' isn't one of {Keyword.all.map(known => known.name).join(", ")}"
       :misused(keyword) => "expected '{keyword.name} {keyword.operands}'"
       :indented_stem => "this branch is indented, but has no 'on PARENT': "
         + "name the parent or remove the indentation"
+      :hidden_in_name(found) => "this branch's name has "
+        + found.map(((kind, char)) => "{kind.phrase} ({code_of(char)})").join(" and ")
+      :uncomposed_name(part) => "this branch's name isn't in Unicode's composed form, NFC, at "
+        + part.char_list().map(char => code_of(char)).join(" ")
       :bad_foliage(word) => "'{word}' isn't an amount of foliage: a number from 0 to "
         + "{max_foliage.text().without_trailing_zeros().with_commas()}, with up to 2 decimal places"
       :bad_season(word) => "'{word}' isn't a season: a whole number, such as 2025"
     }
   }
+}
+
+fn code_of(char: Char) -> Text { "U+{Int(char).hex(4).upper_ascii()}" }
+
+// The kinds of character that can't be seen in a name.
+table Hidden  | phrase: Str {
+  white_space | "a white-space character"
+  control     | "a control character"
+  invisible   | "an invisible character"
+}
+
+fn Hidden.kind_of(char: Char) -> Hidden? {
+  if char.is_space() { return :white_space }
+  if unicode.category(char) == :control { return :control }
+  if unicode.is_default_ignorable(char) { :invisible } else { none }
 }
 
 table Keyword | operands: Str {
@@ -64,6 +85,7 @@ pub fn read(text: Str) -> Record fails ReadError {
         record = start(words)
       }
 
+      if words is ["branch", name, ..] { refuse_misleading_name(name) }
       if words is ["branch", _, _] { refuse_indented_stem(line, edit first_indent) }
     } catch e {
       fail ReadError.bad_line(index + 1, "{e}")
@@ -83,6 +105,24 @@ fn refuse_stray_break(line: Str) {
     }
   }
 }
+
+// Patterns compare bytes, so they could miss a name that isn't stored the way that it looks.
+fn refuse_misleading_name(name: Str) {
+  if name.bytes.all(byte => byte is '!'..='~') { return }  // Most names needn't be decoded.
+
+  var found = List<(Hidden, Char)>()
+  for char in name.chars {
+    if Hidden.kind_of(char) is some(kind) { found.push_unique((kind, char)) }
+  }
+
+  if not found.is_empty() { fail SyntaxError.hidden_in_name(found) }
+  if not is_composed(name) {
+    letter = unicode.graphemes(name).first_where(part => not is_composed(part))
+    fail SyntaxError.uncomposed_name(letter else name)
+  }
+}
+
+fn is_composed(text: Str) -> Bool { unicode.nfc(text) == text }
 
 // A stem that's indented further than the record's first branch, which is always a stem, looks like
 // an offshoot, but wouldn't go with the limb above it.

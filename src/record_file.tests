@@ -145,6 +145,12 @@ test "each spelling of a figure is refused, or read just as the model reads it" 
   }
 }
 
+test "an error gives the kind and the code of each hidden character in a name, once" {
+  expect error_in("season 1\nbranch \u{1b}a\u{e0100}\u{1b}b\u{3000} 1")
+    == "line 2: this branch's name has a control character (U+001B) and "
+      + "an invisible character (U+E0100) and a white-space character (U+3000)"
+}
+
 test "the reader and the model agree on each character in a name" {
   // The other planes have only ideographs, private characters or none.
   plane = each(0, 1, 2, 14)

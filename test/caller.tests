@@ -65,6 +65,17 @@ test "a caller can turn words into the names for a plan" {
   expect dose.expand(record, ["s*", "n*"]) fails TreeError.spent_pattern("n*")
 }
 
+test "a Record's methods take any name, and a schedule shows no control character from one" {
+  names: List<Text> = ["a\u{1b}", "b\u{1b}"]
+  var record = Record.new(2026)
+  record.add_branch(names[0], 1)
+  record.add_branch(names[1], 99)
+  record.add_branch("\u{a0}e\u{301}\u{200b}", 0)
+  expect dose.report_schedule(dose.spread(record, Plan { season: 2027, cuts: names }, limits, 1))
+    .contains("\n  a\u{fffd} 1.00\nleft over: b\u{fffd} 99.00,")
+  expect dose.read_record("season 2026\nbranch {names[0]} 1") fails ReadError.bad_line(2, _)
+}
+
 test "a caller can tell the failures apart" {
   record = dose.read_record(oak)
   expect record.assess(
