@@ -129,6 +129,15 @@ expect_checksum '1854638089 57824'
 spread_whole --spread 20 --season-limit 10 --run-limit 20
 expect_checksum '378309787 45627'
 
+# Other shapes are as quick, even if a thousand heavy limbs are tried again for each twig.
+for parent in '0' 'i - 1' 'int(i * 0.5)' 'i < 1000 ? i - 1 : i - 1000' 'i < 1000 ? i - 1 : 999'; do
+  for foliage in '1' 'i < 1000 ? 1000 : 1'; do
+    grow "$parent" "$foliage"
+    spread_whole --spread 20 --season-limit 10 --run-limit 20
+    spread_whole --spread 20 --season-limit 25 --run-limit 0.05
+  done
+done
+
 # The most seasons, on the largest tree.
 assess deep 1 b1 b700001 b800001 --spread 50
 expect_text 'season 4: 100000.00 of 800000.00, season share 12.50%, run share 30.00%'
