@@ -59,4 +59,5 @@ None.
   that `--season` would accept, so at most 9,223,372,036,854,775,807.
 - A schedule marks a cut as dead wood or removed earlier only if the record has it so. One that goes
   with a limb listed above it shows 0.00 and no mark, even if it's alone in a later season.
-- A schedule for 100 cuts on 2,000 branches over 20 seasons takes a few seconds at most.
+- A schedule for 100 cuts on 2,000 branches over 20 seasons takes a few seconds at most. One for
+  all 2,000 takes under ten.

@@ -124,8 +124,9 @@ left-over cut shows what its limb still carries after the whole schedule. Adding
 would put the schedule over a limit, and "over by" is the largest excess for the season where that's
 smallest.
 
-A hundred cuts on 2,000 branches over 20 seasons take under a second. The time grows quickly with
-the number of cuts, and 500 can take over ten seconds, even if one pattern names them all.
+A hundred cuts on 2,000 branches over 20 seasons take under a second, and all 2,000 take one to three.
+The time grows with the number of cuts times the number of branches, so `'*'` on 10,000 branches can
+take ten seconds or more.
 
 ## The library
 Add it to your Stet project with `stet add DIR arbor/dose`, where DIR is this folder and `arbor` is
@@ -231,10 +232,11 @@ separate model, which has a reader of its own:
   the model's.
 - A record and a plan with patterns have to get the same answer as with the model's names typed out.
 - A wrong line that's put anywhere in such a history has to be refused, by its number.
+- So does a parent that's left off any indented offshoot.
 - A damaged record has to be refused at the same line as by the model, or give the same tree and
-  past cuts.
+  past cuts. The same goes for odd indentation, spellings of a figure and characters in a name.
 
-A script runs the built command on trees of a million branches, on long records and large jobs
+Scripts run the built command on trees of a million branches, on long records and large jobs
 against a time limit, and on a full disk. Another adds the library to a new project, and runs the
 library's example above.
 

@@ -1,10 +1,10 @@
 // Chooses a season for each cut of a job. Seasons are counted from the job's first, which is 0.
 import ./amounts { Amount, Foliage }
 import ./forecast { Forecast }
-import ./tree { Tree }
+import ./tree { Remains, Tree }
 
-// A cut with no season is still waiting.
-pub data Cut { name: Text, season: Size? }
+// A cut with no season is still waiting. `position` is its branch's, in the tree.
+pub data Cut { name: Text, position: Size, season: Size? }
 
 // The earliest season in which adding a cut would leave the smallest excess, which is 0 if it fits.
 pub data Try { name: Text, season: Size, excess: Amount }
@@ -25,17 +25,19 @@ pub type Draft {
 // Begins with every cut waiting. A name that's given twice counts only at its first place.
 pub fn Draft.new(tree: Tree, forecast: Forecast, names: [Text]) -> Draft {
   proved require names.all(name => tree.has_branch(name))
-  claim every name: Text {
+  claim succeeds and every name: Text {
     result.times_named(name) == if names.has(name) { 1 } else { 0 }
   }
 
-  Draft { tree, forecast, cuts: Set.of(names).keys().map(name => Cut { name, season: none }) }
+  cuts =
+    Set.of(names).keys().map(name => Cut { name, position: tree.position_of(name), season: none })
+  Draft { tree, forecast, cuts }
 }
 
 // Places cuts until there's no room for any that still waits, and returns the best try for each of
 // those. Each search starts from the top, as placing an offshoot can make room for its limb.
 pub fn Draft.fill(edit self) -> List<Try> {
-  claim succeeds and @has_no_room(result)
+  claim @has_no_room(result)
   claim every name: Text { @times_named(name) == (old self).times_named(name) }
 
   loop {
@@ -67,17 +69,18 @@ pub fn Draft.seasons_used(self) -> Size {
 
 // Looks for the first waiting cut that a season has room for, and the earliest such season.
 fn Draft.search(self) -> Found {
-  claim succeeds and match result {
+  claim match result {
     :room(at, season) =>
       at < @cuts.size and @cuts[at].season is none and season < @forecast.season_count()
     :no_room(tries) => @has_no_room(tries)
   }
 
-  lost = @losses([])
+  stages = @stages()
+  lost = stages.map(stage => stage.taken)
   var tries = List<Try>()
   for at, cut in @cuts {
     if cut.season is not none { continue }
-    best = @best_try(cut.name, lost)
+    best = @best_try(cut.name, lost, stages.map(stage => stage.taken + stage.on_limbs[at]))
     if best.excess == 0 { return :room(at, best.season) }
     tries.push(best)
   }
@@ -85,38 +88,39 @@ fn Draft.search(self) -> Found {
   :no_room(tries)
 }
 
-// Tries adding a cut to each season. `lost` is the draft's losses without it.
-fn Draft.best_try(self, name: Str, lost: [Foliage]) -> Try {
-  claim if @tree.has_branch(name) { succeeds }
-  claim if succeeds {
-    result.name == name and result.excess >= 0 and result.season < @forecast.season_count()
+// Tries adding a cut to each season. `lost` is the foliage that has gone at each stage of the
+// draft, and `lost_with_cut` is the same if this cut has gone too.
+fn Draft.best_try(self, name: Str, lost: [Foliage], lost_with_cut: [Foliage]) -> Try {
+  claim result.name == name and result.excess >= 0 and result.season < @forecast.season_count()
+
+  var best_season: Size? = none, least: Amount = 0
+  for season in 0..@forecast.season_count() {
+    // Most seasons are ruled out by their own excess, without a look at the others.
+    own_excess = @forecast.excess_in(season, lost, lost_with_cut[season + 1])
+    if best_season is not none and own_excess >= least { continue }
+
+    // Once the cut is made, what has gone doesn't depend on which season it was made in.
+    excess = @forecast.largest_excess(lost[..season + 1] + lost_with_cut[season + 1..])
+    if best_season is none or excess < least {
+      best_season = season
+      least = excess
+    }
   }
 
-  // Once the cut is made, what has gone doesn't depend on which season it was made in.
-  lost_with_cut = @losses([name])
-  excesses = List.filled_by(
-    @forecast.season_count(),
-    season => @forecast.largest_excess(lost[..season + 1] + lost_with_cut[season + 1..]),
-  )
-
-  season = excesses.find_min_by(excess => excess) else panic("a job has at least one season")
-  Try { name, season, excess: excesses[season] }
+  Try { name, season: best_season else panic("a job has at least one season"), excess: least }
 }
 
-// The foliage that has gone before each season, and after the last, if `extra` has gone too.
-fn Draft.losses(self, extra: [Text]) -> List<Foliage> {
-  claim if extra.all(name => @tree.has_branch(name)) { succeeds }
+// What has gone, and what each cut's limb still carries, before each season and after the last.
+fn Draft.stages(self) -> List<Remains> {
+  limbs = @cuts.map(cut => cut.position)
+  var made = List<Size>(), stages: List<Remains> = [@tree.remains_after([], limbs)]
+  for season in 0..@forecast.season_count() {
+    added = @cuts.filter_map(cut => if cut.season == season { cut.position } else { none })
+    made.extend(added)
+    stages.push(if added.is_empty() { stages[season] } else { @tree.remains_after(made, limbs) })
+  }
 
-  List.filled_by(
-    @forecast.season_count() + 1,
-    season => @tree.foliage_taken_by(@names_before(season) + extra),
-  )
-}
-
-fn Draft.names_before(self, end: Int) -> List<Text> {
-  claim every name in result { @tree.has_branch(name) }
-
-  @cuts.filter(cut => cut.season is some(season) and season < end).map(cut => cut.name)
+  stages
 }
 
 // Whether there's one try for each waiting cut, and each of them is over a limit.

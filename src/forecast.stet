@@ -27,14 +27,17 @@ pub fn Forecast.largest_excess(self, lost: [Foliage]) -> Amount {
   claim result >= 0
 
   var largest: Amount = 0
-  for at, unpruned in @unpruned {
-    if lost[at + 1] == lost[at] { continue }
-    run_start = first_season_of_run(at, @run_length)
-    largest = max(largest, overshoot(unpruned.season, lost[at], lost[at + 1]))
-    largest = max(largest, overshoot(unpruned.run, lost[run_start], lost[at + 1]))
-  }
-
+  for at in 0..@unpruned.size { largest = max(largest, @excess_in(at, lost, lost[at + 1])) }
   largest
+}
+
+// The same for just the season at `at`, if the cuts have taken `lost_by_end` once it's over.
+pub fn Forecast.excess_in(self, at: Size, lost: [Foliage], lost_by_end: Foliage) -> Amount {
+  if lost_by_end == lost[at] { return 0 }
+  run_start = first_season_of_run(at, @run_length)
+  over_season = overshoot(@unpruned[at].season, lost[at], lost_by_end)
+  over_run = overshoot(@unpruned[at].run, lost[run_start], lost_by_end)
+  max(max(over_season, over_run), 0)
 }
 
 // How far over its limit a season or a run is, which is negative if there's room to spare.

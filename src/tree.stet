@@ -261,6 +261,31 @@ pub fn Tree.foliage_taken_by(self, cuts: [Text]) -> Foliage fails TreeError {
   taken
 }
 
+// The live foliage that some cuts would take, and what each of some limbs would still carry.
+internal data Remains { taken: Foliage, on_limbs: List<Foliage> }
+
+// Measures any number of limbs in two passes over the tree, and changes nothing. The cuts and the
+// limbs are given by their positions.
+internal fn Tree.remains_after(self, cuts: [Size], limbs: [Size]) -> Remains {
+  var is_taken = List.filled(@branches.size, false)
+  for at in cuts { is_taken[at] = true }
+  for at, branch in @branches {
+    if branch.parent is some(parent) and is_taken[parent] { is_taken[at] = true }
+  }
+
+  var taken: Foliage = 0, carried = List.filled<Foliage>(@branches.size, 0)
+  for at, branch in reverse @branches {
+    if is_taken[at] {
+      taken += branch.foliage
+    } else {
+      carried[at] += branch.foliage
+      if branch.parent is some(parent) { carried[parent] += carried[at] }
+    }
+  }
+
+  Remains { taken, on_limbs: limbs.map(at => carried[at]) }
+}
+
 // Puts the names that each pattern stands for in its place, in the order that the branches were
 // added. A word that matches no branch at all is kept, so that a plan or a cut that has it is
 // refused like any other misspelling. A pattern that matches only removed branches is an error.
@@ -361,7 +386,7 @@ internal fn Tree.names_from(self, count: Size) -> List<Text> {
   @branches[count..].map(branch => branch.name)
 }
 
-fn Tree.position_of(self, name: Str) -> Size {
+internal fn Tree.position_of(self, name: Str) -> Size {
   @positions.get(name) else fail TreeError.unknown_branch(name)
 }
 

@@ -133,3 +133,24 @@ test "a word that matches no branch is refused as a misspelling" {
   expect oak().foliage_taken_by(oak().expand(["t*", word])) fails :unknown_branch(word)
   expect Tree.new().expand(["*"]) == ["*"]
 }
+
+test "limbs that are measured together cost what each would alone" (
+  shape: List<(u8?, u8)>,
+  picks: List<u8>,
+) {
+  // Each branch is named for its position.
+  var tree = stems(["0"])
+  for at, (pick, foliage) in shape {
+    parent = pick.map(chosen => "{Int(chosen) % (at + 1)}")
+    tree.add_branch("{at + 1}", Amount.units(foliage), parent)
+  }
+
+  limbs = List.filled_by<Size>(shape.size + 1, at => at)
+  cuts = picks.first_items(4).map(pick => limbs[Int(pick) % limbs.size])
+  names = cuts.map(at => "{at}")
+  remains = tree.remains_after(cuts, limbs)
+  expect remains.taken == tree.foliage_taken_by(names)
+  for at in limbs {
+    expect remains.taken + remains.on_limbs[at] == tree.foliage_taken_by(names + ["{at}"])
+  }
+}
