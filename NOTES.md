@@ -4,36 +4,34 @@
 None.
 
 ## Rules that must always hold
-1. Cutting a branch costs all the live foliage on it and on everything that grows from it, and no
-   other foliage.
-2. Foliage is counted once. Cutting a limb and one of its offshoots costs the same as the limb alone.
-3. Dead wood, and branches that were removed earlier, add nothing to the dose or to the crown.
-   Nothing grows on either, and neither comes back to life.
-4. A plan that takes live foliage fits exactly when, with the earlier cuts, it is within both the
-   limit for the season and the limit for the run of seasons. Rounding never changes the verdict.
-5. A refused plan shows how far over the limit it is.
-6. Past pruning never makes a plan look milder than it is by itself, and neither regrowth nor an
-   older cut excuses a cut that is still in the run.
-7. A mistake in the input, such as a misspelled branch, is an error, and never a smaller dose.
-8. A plan that takes no live foliage fits, even if past pruning is already over a limit. The report
-   still shows the excess.
-9. Nothing lives on dead wood. When a branch dies, so does all that grows from it. A bare limb that
-   still carries live shoots is a live branch with 0 foliage.
-10. Regrowth makes up for dieback within a run only if nothing live was cut in between. Once a cut
-    is made on the smaller crown, regrowth doesn't help until that cut has left the run.
-11. An ordinary plan with no cuts fits, and its report shows where the tree stands.
-12. A plan's season is taken as meant, however long after the record's last season it is.
-13. If a schedule is followed, and each season's cuts are added to the record as they're made, every
-    season's cuts fit as an ordinary plan. No growth is assumed.
-14. Each cut that's named appears in a schedule exactly once, and no other cut does. A cut is left
-    over only if no season has room for it.
-15. Naming more cuts at the end never moves or displaces a cut that had a season.
-16. A pattern's branches cost the same as if each name had been typed.
-17. A record and a plan that got an answer before there were patterns get the same answer, unless a
-    line breaks a rule in README.md's "The record", which old records have to keep too. So a word
-    that's exactly the name of a branch listed so far, even a removed one, means that branch alone.
-18. Every pattern stands for at least one branch that's still on the tree, alive or dead, or there's
-    an error. A `cut` line's patterns are judged on the tree as it stood before that line.
+1. Cuts cost all the live foliage on the named branches and on everything that grows from them, and
+   no other foliage. It's counted once, so a limb and one of its offshoots cost the same as the limb
+   alone.
+2. Dead wood, and branches that were removed earlier, add nothing to the dose or to the crown.
+   Nothing lives or grows on either, and neither comes back to life. So when a branch dies, all that
+   grows from it dies too. A bare limb that still carries live shoots is a live branch with 0 foliage.
+3. A plan that takes live foliage fits exactly when, with the earlier cuts, it is within both the
+   limit for the season and the limit for the run of seasons. Rounding never changes the verdict. A
+   plan that takes none, such as an ordinary plan with no cuts, fits even if past pruning is already
+   over a limit. Its report still shows where the tree stands, and any excess.
+4. A refused plan shows how far over the limit it is.
+5. Past pruning never makes a plan look milder than it is by itself, and neither regrowth nor an
+   older cut excuses a cut that is still in the run. Regrowth makes up for dieback within a run only
+   if nothing live was cut in between. Once a cut is made on the smaller crown, regrowth doesn't help
+   until that cut has left the run.
+6. A mistake in the input, such as a misspelled branch, is an error, and never a smaller dose. So a
+   pattern has to stand for at least one branch that's still on the tree, alive or dead. One that
+   matches no branch listed so far, even `*` on a tree with no branches, gets the same error as an
+   unknown name. A `cut` line's patterns are judged on the tree as it stood before that line.
+7. A plan's season is taken as meant, however long after the record's last season it is.
+8. If a schedule is followed, and each season's cuts are added to the record as they're made, every
+   season's cuts fit as an ordinary plan. No growth is assumed.
+9. Each cut that's named appears in a schedule exactly once, and no other cut does. A cut is left
+   over only if no season has room for it.
+10. Naming more cuts at the end never moves or displaces a cut that had a season.
+11. A pattern's branches cost the same as if each name had been typed.
+12. A word that's exactly the name of a branch listed so far, even a removed one, is never a pattern.
+    It means that branch alone.
 
 ## Other rules that a user would notice
 - Limits have no defaults, and run from 0 to 100%, with up to two decimal places.
@@ -47,10 +45,7 @@ None.
   one foliage or an offshoot is an error, and so is marking a removed branch dead.
 - A name is case-sensitive, and is never reused, even after its branch is removed. A parent has to
   be listed before its offshoots.
-- A line's indentation is all the spaces and tabs before its first word. A form feed or a stray
-  carriage return among them counts for nothing.
-- A pattern that matches no branch listed so far is a misspelling under rule 7, and gets the same
-  error as an unknown name. That includes `*` on a tree with no branches.
+- A form feed or a stray carriage return before a line's first word doesn't count as indentation.
 - A dead branch that two of a plan's words cover is mentioned twice, as if it had been typed twice.
 - A partial cut is modeled by listing the part that would go as an offshoot. A lower `foliage`
   estimate shrinks the crown, and doesn't count as pruning.
@@ -59,5 +54,3 @@ None.
   that `--season` would accept, so at most 9,223,372,036,854,775,807.
 - A schedule marks a cut as dead wood or removed earlier only if the record has it so. One that goes
   with a limb listed above it shows 0.00 and no mark, even if it's alone in a later season.
-- A schedule for 100 cuts on 2,000 branches over 20 seasons takes a few seconds at most. One for
-  all 2,000 takes under ten.

@@ -124,9 +124,9 @@ left-over cut shows what its limb still carries after the whole schedule. Adding
 would put the schedule over a limit, and "over by" is the largest excess for the season where that's
 smallest.
 
-A hundred cuts on 2,000 branches over 20 seasons take under a second, and all 2,000 take one to three.
-The time grows with the number of cuts times the number of branches, so `'*'` on 10,000 branches can
-take ten seconds or more.
+On 2,000 branches over 20 seasons, a hundred cuts take a few seconds at most, and all 2,000 take under
+ten. The time grows with the number of cuts times the number of branches, so `'*'` on 10,000 branches
+can take ten seconds or more.
 
 ## The library
 Add it to your Stet project with `stet add DIR arbor/dose`, where DIR is this folder and `arbor` is
