@@ -39,6 +39,156 @@ test "a mild plan that pushes the run over its limit exits with 1" with scenario
   })
 }
 
+test "a limb and its offshoot count once, and may land exactly on a limit" with scenarios {
+  with_tool(() => {
+    record = """
+      season 2027
+      branch trunk 75
+      branch limb 15 on trunk
+      branch tip 10 on limb
+      """
+    stdout = """
+      Dose: 25.00% of the live crown (25.00 of 100.00)
+
+                     Earlier  With plan  Allowed   Crown   Share   Limit
+      season 2027       0.00      25.00    25.00  100.00  25.00%  25.00%
+      run 2025-2027     0.00      25.00    40.00  100.00  25.00%  40.00%
+
+      FITS: the plan is within both limits.
+
+      """
+    expect run_command("- tip limb {usual}", input: record)
+      == CommandResult { exit_code: 0, stdout }
+  })
+}
+
+test "a plan that's a hundredth over a limit is refused" with scenarios {
+  with_tool(() => {
+    record = """
+      season 2027
+      branch trunk 749.99
+      branch limb 250.01 on trunk
+      """
+    stdout = """
+      Dose: 25.01% of the live crown (250.01 of 1000.00)
+
+                     Earlier  With plan  Allowed    Crown   Share   Limit
+      season 2027       0.00     250.01   250.00  1000.00  25.01%  25.00%
+      run 2025-2027     0.00     250.01   400.00  1000.00  25.01%  40.00%
+
+      Over the limit for season 2027 by 0.01 of foliage (0.01 percentage points).
+      REFUSED: the plan doesn't fit the limits.
+
+      """
+    expect run_command("- limb {usual}", input: record) == CommandResult { exit_code: 1, stdout }
+  })
+}
+
+test "a run is measured against the smallest crown that it was cut on" with scenarios {
+  with_tool(() => {
+    record = """
+      season 2025
+      branch trunk 60
+      branch a 10 on trunk
+      branch b 10 on trunk
+      branch c 20 on trunk
+      cut a
+      season 2026
+      foliage trunk 20
+      cut b
+      season 2027
+      foliage trunk 180
+      """
+    stdout = """
+      Dose: 10.00% of the live crown (20.00 of 200.00)
+
+                     Earlier  With plan  Allowed   Crown   Share   Limit
+      season 2027       0.00      20.00    50.00  200.00  10.00%  25.00%
+      run 2025-2027    20.00      40.00    24.00   60.00  66.67%  40.00%
+
+      Over the limit for run 2025-2027 by 16.00 of foliage (26.67 percentage points).
+      REFUSED: the plan doesn't fit the limits.
+
+      """
+    expect run_command("- c {usual}", input: record) == CommandResult { exit_code: 1, stdout }
+  })
+}
+
+test "a plan that takes no live foliage fits, and an old excess is still shown" with scenarios {
+  with_tool(() => {
+    record = """
+      season 2027
+      branch trunk 50
+      branch old 45 on trunk
+      branch snag 5 on trunk
+      branch twig 2 on snag
+      dead snag
+      cut old
+      """
+    stdout = """
+      Dose: 0.00% of the live crown (0.00 of 50.00)
+        twig is dead wood, and adds nothing
+        old was removed earlier, and adds nothing
+
+                     Earlier  With plan  Allowed  Crown   Share   Limit
+      season 2027      45.00      45.00    23.75  95.00  47.37%  25.00%
+      run 2025-2027    45.00      45.00    38.00  95.00  47.37%  40.00%
+
+      Over the limit for season 2027 by 21.25 of foliage (22.37 percentage points).
+      Over the limit for run 2025-2027 by 7.00 of foliage (7.37 percentage points).
+      FITS: the plan takes no live foliage.
+
+      """
+    expect run_command("- twig old {usual}", input: record)
+      == CommandResult { exit_code: 0, stdout }
+  })
+}
+
+test "a plan with no cuts shows where the tree stands" with scenarios {
+  with_tool(() => {
+    record = """
+      season 2024
+      branch trunk 60
+      branch a 20 on trunk
+      branch b 20 on trunk
+      cut a
+      season 2025
+      cut b
+      """
+    stdout = """
+      Dose: 0.00% of the live crown (0.00 of 60.00)
+
+                     Earlier  With plan  Allowed  Crown   Share   Limit
+      season 2027       0.00       0.00    15.00  60.00   0.00%  25.00%
+      run 2025-2027    20.00      20.00    32.00  80.00  25.00%  40.00%
+
+      FITS: the plan takes no live foliage.
+
+      """
+    expect run_command("- {usual}", input: record) == CommandResult { exit_code: 0, stdout }
+  })
+}
+
+test "a name may begin with # or -, and a run starts no earlier than season 0" with scenarios {
+  with_tool(() => {
+    record = "#Tagged lime\r\nseason 0\r\nbranch trunk 70\r\nbranch #11 20 on trunk\r\n"
+      + "branch #12 6 on trunk # by the wall\r\nbranch -low 4 on trunk\r\ncut #11\r\n"
+    stdout = """
+      Dose: 12.50% of the live crown (10.00 of 80.00)
+
+                Earlier  With plan  Allowed   Crown   Share   Limit
+      season 1     0.00      10.00    10.00   80.00  12.50%  12.50%
+      run 0-1     20.00      30.00    40.00  100.00  30.00%  40.00%
+
+      FITS: the plan is within both limits.
+
+      """
+    limits = "--season 1 --season-limit 12.5 --run-limit 40 --run-length 5"
+    expect run_command("- '#12' {limits} -- -low", input: record)
+      == CommandResult { exit_code: 0, stdout }
+  })
+}
+
 test "the whole report and the exit code match a simple model" (trial: Trial) with scenarios {
   outcome = trial.outcome()
   with_tool(() => {
@@ -99,6 +249,14 @@ test "an option that's given twice is an error, whichever value comes last" with
       expect run_command("oak north sprout {arguments}")
         == wrong_input("{option} was given twice (see --help)")
     }
+  })
+}
+
+test "an option that's given twice is an error, even with the same value" with scenarios {
+  with_tool(() => {
+    record = "season 2027\nbranch trunk 80\nbranch limb 20 on trunk\n"
+    expect run_command("- limb {usual} --run-limit 40", input: record)
+      == wrong_input("--run-limit was given twice (see --help)")
   })
 }
 
@@ -523,6 +681,14 @@ test "an indented branch with no parent exits with 2, and gives no dose" with sc
       "line 4: this branch is indented, but has no 'on PARENT': "
         + "name the parent or remove the indentation"
     )
+  })
+}
+
+test "a branch that's both a repeat and an indented stem is refused as a repeat" with scenarios {
+  with_tool(() => {
+    record = "season 2027\nbranch trunk 80\n  branch limb 5 on trunk\n  branch limb 15\n"
+    expect run_command("- trunk {usual}", input: record)
+      == wrong_input("line 4: there is already a branch named 'limb'")
   })
 }
 

@@ -61,6 +61,18 @@ test "a wider pattern on the same line doesn't excuse one whose branches have al
     == "line 7: the pattern 's1*' matches nothing still on the tree"
 }
 
+test "a cut line with several wrong words gets the error for just one of them" {
+  (words, message) = each(
+    ("x* s1*", "there is no branch named 'x*'"),
+    ("x* nroth", "there is no branch named 'x*'"),
+    ("top nroth x* s1*", "there is no branch named 'nroth'"),
+    ("s1* x*", "the pattern 's1*' matches nothing still on the tree"),
+    // A pattern whose branches have all gone is reported even ahead of a misspelling.
+    ("nroth s1*", "the pattern 's1*' matches nothing still on the tree"),
+  )
+  expect error_in("{sprouts}cut limb\ncut {words}") == "line 7: {message}"
+}
+
 test "a word is a pattern only until a branch has it as its name" {
   expect read(sprouts + "cut s*\nbranch s* 3\nbranch s3 4\ncut s*\ncut s*").tree.live_crown == 94
 }
@@ -93,6 +105,19 @@ table Mistake  | line: Str                 | message: Str {
 test "a mistake is reported with its line" {
   mistake = each(Mistake.all)
   expect error_in("{every_event}\n{mistake.line}") == "line 13: {mistake.message}"
+}
+
+test "a branch line is judged by its form, its figure, the tree, its name and then its margin" {
+  (line, message) = each(
+    (" branch t\u{200b} lots on", "expected 'branch NAME FOLIAGE [on PARENT]'"),
+    (" branch t lots", "'lots' isn't an amount of foliage"),
+    (" branch t 1", "there is already a branch named 't'"),
+    (" branch t\u{200b} 1 on x", "there is no branch named 'x'"),
+    (" branch t\u{200b} 1e12", "the foliage adds up to more than"),
+    (" branch t\u{200b} 1", "this branch's name has an invisible character"),
+    (" branch u 1", "this branch is indented"),
+  )
+  expect error_in("season 1\nbranch t 1\n{line}").starts_with("line 3: {message}")
 }
 
 test "a comment that ends in a lone carriage return doesn't hide the next line" {

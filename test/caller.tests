@@ -76,6 +76,16 @@ test "a Record's methods take any name, and a schedule shows no control characte
   expect dose.read_record("season 2026\nbranch {names[0]} 1") fails ReadError.bad_line(2, _)
 }
 
+test "a report shows no control character from a name either" {
+  name = "a\u{1b}"
+  var record = Record.new(2026)
+  record.add_branch(name, 1)
+  record.mark_dead(name)
+  plan = Plan { season: 2027, cuts: [name] }
+  expect dose.report(record.tree, plan, limits, record.assess(plan, limits))
+    .contains("\n  a\u{fffd} is dead wood, and adds nothing\n")
+}
+
 test "a caller can tell the failures apart" {
   record = dose.read_record(oak)
   expect record.assess(
