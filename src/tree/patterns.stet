@@ -1,0 +1,102 @@
+// Turns patterns, such as `sprout-*`, into the names of the branches that they cover.
+part of tree
+
+// Puts the names that each pattern stands for in its place, in the order that the branches were
+// added. A word that matches no branch at all is kept, so that a plan or a cut that has it is
+// refused like any other misspelling. A pattern that matches only removed branches is an error.
+pub fn Tree.expand(self, words: [Text]) -> List<Text> fails TreeError {
+  claim fails == words.any(word => @is_spent(word))
+  claim if succeeds { result == words.flat_map(word => @typed_out(word)) }
+
+  // A branch's exact name is never a pattern, so a list of names stays as it is.
+  claim if words.all(word => @has_branch(word)) { succeeds and result == words }
+
+  // A misspelling is never dropped, and nothing else gives an unknown name.
+  claim if succeeds {
+    result.all(name => @has_branch(name))
+      == words.all(word => @branches.any(branch => @covers(word, branch)))
+  }
+
+  // No pattern vanishes. Each stands for a branch that's still on the tree, or there's an error.
+  claim if succeeds and result.all(name => @has_branch(name)) {
+    every word in words {
+      if @is_pattern(word) {
+        @branches.any(branch => @covers(word, branch) and branch.condition != :removed)
+      }
+    }
+  }
+
+  // No branch that's still on the tree is missed, and none is taken that wasn't asked for.
+  claim if succeeds {
+    every branch in @branches {
+      if branch.condition != :removed {
+        result.has(branch.name) == words.any(word => @covers(word, branch))
+      }
+    }
+  }
+
+  words.flat_map(word => @names_for(word))
+}
+
+fn Tree.names_for(self, word: Str) -> List<Text> {
+  claim fails == @is_spent(word)
+  claim if succeeds { result == @typed_out(word) }
+  claim if succeeds {
+    every branch in @branches {
+      if branch.condition != :removed { result.has(branch.name) == @covers(word, branch) }
+    }
+  }
+
+  prefix = @prefix_of(word) else return [word]
+  if not @branches.any(branch => branch.name.starts_with(prefix)) { return [word] }
+  names = @branches
+    .filter(branch => branch.name.starts_with(prefix) and branch.condition != :removed)
+    .map(branch => branch.name)
+  if names.is_empty() { fail TreeError.spent_pattern(word) }
+  names
+}
+
+// If a word is a pattern, returns all that comes before its last `*`. A branch's name never is one.
+internal fn Tree.prefix_of(self, word: Str) -> Str? {
+  claim (result is not none) == @is_pattern(word)
+  claim if result is some(start) { start.bytes == word.bytes[..word.size - 1] }
+
+  prefix = try word.strip_suffix("*")
+  if @positions.has(word) { none } else { prefix }
+}
+
+// The names of all but the first `count` branches that were added.
+internal fn Tree.names_from(self, count: Size) -> List<Text> {
+  @branches[count..].map(branch => branch.name)
+}
+
+spec fn Tree.is_pattern(self, word: Str) -> Bool {
+  word.bytes.last() == '*' and not @has_branch(word)
+}
+
+// Whether a word is this branch's name, or a pattern that it matches.
+spec fn Tree.covers(self, word: Str, branch: Branch) -> Bool {
+  if @is_pattern(word) {
+    branch.name.bytes.starts_with(word.bytes[..word.size - 1])
+  } else {
+    branch.name == word
+  }
+}
+
+// Whether a word is a pattern that matches some branches, all of which were removed.
+spec fn Tree.is_spent(self, word: Str) -> Bool {
+  @is_pattern(word)
+    and @branches.any(branch => @covers(word, branch))
+    and not @branches.any(branch => @covers(word, branch) and branch.condition != :removed)
+}
+
+// What the user would have typed in a word's place.
+spec fn Tree.typed_out(self, word: Text) -> List<Text> {
+  if @is_pattern(word) and @branches.any(branch => @covers(word, branch)) {
+    @branches
+      .filter(branch => @covers(word, branch) and branch.condition != :removed)
+      .map(branch => branch.name)
+  } else {
+    [word]
+  }
+}
