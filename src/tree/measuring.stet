@@ -8,9 +8,10 @@ pub fn Tree.foliage_taken_by(self, cuts: [Text]) -> Foliage fails TreeError {
     result == foliage_within(@branches, cuts) and result <= @live_crown
   }
 
-  is_taken = @mark_limbs(cuts)
+  is_taken = @mark_limbs(@positions_of(cuts))
   var taken: Amount = 0
   for at, branch in @branches {
+    invariant every done in 0..at { is_taken[done] == is_within(@branches, done, cuts) }
     invariant taken == range_list(0, at).sum(done => counted_foliage(@branches, done, cuts))
 
     if is_taken[at] { taken += branch.foliage }
@@ -25,12 +26,7 @@ internal data Remains { taken: Foliage, on_limbs: List<Foliage> }
 // Measures any number of limbs in two passes over the tree, and changes nothing. The cuts and the
 // limbs are given by their positions.
 internal fn Tree.remains_after(self, cuts: [Size], limbs: [Size]) -> Remains {
-  var is_taken = List.filled(@branches.size, false)
-  for at in cuts { is_taken[at] = true }
-  for at, branch in @branches {
-    if branch.parent is some(parent) and is_taken[parent] { is_taken[at] = true }
-  }
-
+  is_taken = @mark_limbs(cuts)
   var taken: Foliage = 0, carried = List.filled<Foliage>(@branches.size, 0)
   for at, branch in reverse @branches {
     if is_taken[at] {
@@ -44,30 +40,34 @@ internal fn Tree.remains_after(self, cuts: [Size], limbs: [Size]) -> Remains {
   Remains { taken, on_limbs: limbs.map(at => carried[at]) }
 }
 
-// Says for each branch whether it's one of those named, or grows from one of them.
-fn Tree.mark_limbs(self, names: [Text]) -> List<Bool> {
-  claim if succeeds {
-    result.size == @branches.size
-      and every at in 0..result.size { result[at] == is_within(@branches, at, names) }
+// Says for each branch whether it's at one of these positions, or grows from one that is.
+fn Tree.mark_limbs(self, limbs: [Size]) -> List<Bool> {
+  claim result.size == @branches.size and every at, branch in @branches {
+    result[at] == (limbs.has(at) or has_marked_parent(branch, result))
   }
 
   var is_marked = List.filled(@branches.size, false)
-  for done, name in names {
-    invariant every at, branch in @branches { is_marked[at] == names[..done].has(branch.name) }
+  for done, limb in limbs {
+    invariant every at in 0..@branches.size { is_marked[at] == limbs[..done].has(at) }
 
-    is_marked[@position_of(name)] = true
+    is_marked[limb] = true
   }
 
   for at, branch in @branches {
-    invariant every done in 0..at { is_marked[done] == is_within(@branches, done, names) }
-    invariant every later in at..@branches.size {
-      is_marked[later] == names.has(@branches[later].name)
+    invariant every done in 0..at {
+      is_marked[done] == (limbs.has(done) or has_marked_parent(@branches[done], is_marked))
     }
+
+    invariant every later in at..@branches.size { is_marked[later] == limbs.has(later) }
 
     if branch.parent is some(parent) and is_marked[parent] { is_marked[at] = true }
   }
 
   is_marked
+}
+
+spec fn has_marked_parent(branch: Branch, is_marked: [Bool]) -> Bool {
+  branch.parent is some(parent) and is_marked.get(parent) == true
 }
 
 pub spec fn Tree.foliage_of_limbs(self, names: [Text]) -> Amount {
