@@ -2,8 +2,8 @@
 // README.md describes the format.
 import unicode
 import ./amounts { Amount, Foliage, max_foliage }
-import ./name_index { NameIndex }
 import ./record { Record, Season }
+import ./tree { NameIndex }
 
 pub type ReadError = bad_line(number: Int, message: Text) | empty
 

@@ -3,6 +3,7 @@
 // in tree/ do the rest.
 part tree/changing, tree/measuring, tree/patterns, tree/lemmas
 
+import sorted { SortedMap, with_prefix }
 import ./amounts { Amount, Foliage, max_foliage }
 
 // A case's text is the name of the branch at fault, or the pattern.

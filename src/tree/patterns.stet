@@ -1,4 +1,5 @@
-// Turns patterns, such as `sprout-*`, into the names of the branches that they cover.
+// Turns patterns, such as `sprout-*`, into the names of the branches that they cover. `Tree.expand`
+// does that for a plan, and is proved. A NameIndex does it more quickly for a record's `cut` lines.
 part of tree
 
 // Puts the names that each pattern stands for in its place, in the order that the branches were
@@ -48,7 +49,7 @@ fn Tree.names_for(self, word: Str) -> List<Text> {
   }
 
   prefix = @prefix_of(word) else return [word]
-  if not @branches.any(branch => branch.name.starts_with(prefix)) { return [word] }
+  if not @has_name_with(prefix) { return [word] }
   names = @branches
     .filter(branch => branch.name.starts_with(prefix) and branch.condition != :removed)
     .map(branch => branch.name)
@@ -57,7 +58,7 @@ fn Tree.names_for(self, word: Str) -> List<Text> {
 }
 
 // If a word is a pattern, returns all that comes before its last `*`. A branch's name never is one.
-internal fn Tree.prefix_of(self, word: Str) -> Str? {
+fn Tree.prefix_of(self, word: Str) -> Str? {
   claim (result is not none) == @is_pattern(word)
   claim if result is some(start) { start.bytes == word.bytes[..word.size - 1] }
 
@@ -65,9 +66,53 @@ internal fn Tree.prefix_of(self, word: Str) -> Str? {
   if @positions.has(word) { none } else { prefix }
 }
 
-// The names of all but the first `count` branches that were added.
-internal fn Tree.names_from(self, count: Size) -> List<Text> {
-  @branches[count..].map(branch => branch.name)
+fn Tree.has_name_with(self, prefix: Str) -> Bool {
+  @branches.any(branch => branch.name.starts_with(prefix))
+}
+
+// Finds the branches for the patterns in a record's `cut` lines. `Tree.expand` looks at the whole
+// tree for each pattern, which is too slow for a long record that has many of them.
+//
+// It follows one tree as it grows, and only catches up when it meets a pattern, so a record that
+// has none pays nothing. Each of the tree's first `seen` names is waiting until a pattern matches
+// it.
+internal type NameIndex { waiting: SortedMap<Text, ()>, seen: Size }
+
+internal fn NameIndex.new() -> NameIndex { NameIndex { waiting: SortedMap.new(), seen: 0 } }
+
+// Returns names that make the same cut as `tree.expand(words)`, perhaps in another order. The
+// caller has to cut them, as no later pattern will. It fails at the first pattern that matches
+// nothing still on the tree.
+internal fn NameIndex.take_cuts(edit self, tree: Tree, words: [Str]) -> List<Text> {
+  var named = List<Text>(), matched = SortedMap.new<Text, ()>()
+  for word in words {
+    prefix = tree.prefix_of(word) else {
+      named.push(word)
+      continue
+    }
+
+    for name in take @take_standing(tree, prefix) { _ = matched.put(name, ()) }
+
+    // An earlier pattern on this line may have taken all of this one's branches, which is allowed.
+    var matches = with_prefix(matched.iter(), prefix)
+    if matches.next() is not none { continue }
+    if tree.has_name_with(prefix) { fail TreeError.spent_pattern(word) }
+
+    // The pattern is a misspelling, and the error names the line's first.
+    fail TreeError.unknown_branch(named.first_where(name => not tree.positions.has(name)) else word)
+  }
+
+  named + matched.keys()
+}
+
+// Takes out the waiting names that have this prefix, and returns those that are still on the tree.
+fn NameIndex.take_standing(edit self, tree: Tree, prefix: Str) -> List<Text> {
+  for branch in tree.branches[@seen..] { _ = @waiting.put(branch.name, ()) }
+  @seen = tree.branches.size
+
+  names = with_prefix(@waiting.iter(), prefix).map((name, _) => name)
+  for name in names { _ = @waiting.remove(name) }
+  names.filter(name => tree.condition_of(name) != :removed)
 }
 
 spec fn Tree.is_pattern(self, word: Str) -> Bool {
