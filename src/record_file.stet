@@ -73,36 +73,67 @@ table Keyword | operands: Str {
 }
 
 pub fn read(text: Str) -> Record fails ReadError {
-  var record: Record? = none, names = NameIndex.new(), first_indent: Int? = none
+  var reader: Reader? = none
   for index, line in text.trim_prefix("\u{feff}").lines() {
     {
       refuse_stray_break(line)
       words = words_before_comment(line)
       if words.is_empty() { continue }
-      if edit record is some(started) {
-        apply(edit started, edit names, words)
+      if edit reader is some(started) {
+        started.apply(line, words)
       } else {
-        record = start(words)
+        reader = Reader.start(words)
       }
-
-      if words is ["branch", name, ..] { refuse_misleading_name(name) }
-      if words is ["branch", _, _] { refuse_indented_stem(line, edit first_indent) }
     } catch e {
       fail ReadError.bad_line(index + 1, "{e}")
     }
   }
 
-  record else fail ReadError.empty
+  finished = reader else fail ReadError.empty
+  finished.record
 }
 
-// Some editors start a new line at these characters and others don't, so we can't tell whether the
-// user saw what follows one as an event or as part of a comment. Either guess could shrink a dose.
-fn refuse_stray_break(line: Str) {
-  if line.bytes.all(byte => byte is ' '..='~') { return }  // Most lines needn't be decoded.
-  for char in unicode.trim(line).chars {
-    if char is '\r' | '\u{b}' | '\u{c}' | '\u{85}' | '\u{2028}' | '\u{2029}' {
-      fail SyntaxError.stray_break(char)
+// What the lines so far have said. A line that fails may leave it half changed, and ends the read.
+type Reader {
+  record: Record,
+  names: NameIndex,
+  first_indent: Int?,  // that of the first `branch` line, once there has been one
+}
+
+fn Reader.start(words: [Str]) -> Reader {
+  ["season", number] = words else fail SyntaxError.no_season
+  Reader { record: Record.new(read_season(number)), names: NameIndex.new(), first_indent: none }
+}
+
+fn Reader.apply(edit self, line: Str, words: [Str]) {
+  match words {
+    ["season", number] => @record.begin_season(read_season(number))
+    ["branch", name, figure] => @add_branch(line, name, figure, none)
+    ["branch", name, figure, "on", parent] => @add_branch(line, name, figure, parent)
+    ["foliage", name, figure] => @record.set_foliage(name, read_foliage(figure))
+    ["dead", name] => @record.mark_dead(name)
+    ["cut", _, ..] => @record.cut(@names.take_cuts(@record.tree, words[1..]))
+    else => {
+      keyword = Keyword.from_name(words[0]) else fail SyntaxError.unknown_word(words[0])
+      fail SyntaxError.misused(keyword)
     }
+  }
+}
+
+// Has every rule for a `branch` line of the right form. Their order matters, since a line with
+// several mistakes gets the error for the first: its figure, its place in the tree, its name, and
+// then its indentation.
+fn Reader.add_branch(edit self, line: Str, name: Str, figure: Str, parent: Str?) {
+  foliage = read_foliage(figure)
+  @record.add_branch(name, foliage, parent)  // It needs an unused name, a live parent and room.
+  refuse_misleading_name(name)
+
+  // A stem that's indented further than the record's first branch, which is always a stem, looks
+  // like an offshoot, but wouldn't go with the limb above it.
+  if parent is none {
+    indent = indent_of(line)
+    if @first_indent is none { @first_indent = indent }
+    if @first_indent is some(first) and indent > first { fail SyntaxError.indented_stem }
   }
 }
 
@@ -124,15 +155,19 @@ fn refuse_misleading_name(name: Str) {
 
 fn is_composed(text: Str) -> Bool { unicode.nfc(text) == text }
 
-// A stem that's indented further than the record's first branch, which is always a stem, looks like
-// an offshoot, but wouldn't go with the limb above it.
-fn refuse_indented_stem(line: Str, edit first_indent: Int?) {
+fn indent_of(line: Str) -> Int {
   margin = line.bytes[..line.size - line.trim_start().size]
-  indent = margin.count(byte => byte is ' ' | '\t')
-  if first_indent is some(first) {
-    if indent > first { fail SyntaxError.indented_stem }
-  } else {
-    first_indent = indent
+  margin.count(byte => byte is ' ' | '\t')
+}
+
+// Some editors start a new line at these characters and others don't, so we can't tell whether the
+// user saw what follows one as an event or as part of a comment. Either guess could shrink a dose.
+fn refuse_stray_break(line: Str) {
+  if line.bytes.all(byte => byte is ' '..='~') { return }  // Most lines needn't be decoded.
+  for char in unicode.trim(line).chars {
+    if char is '\r' | '\u{b}' | '\u{c}' | '\u{85}' | '\u{2028}' | '\u{2029}' {
+      fail SyntaxError.stray_break(char)
+    }
   }
 }
 
@@ -143,27 +178,6 @@ fn words_before_comment(line: Str) -> List<Str> {
   var words = line.words().list()
   if words.find("#") is some(comment_at) { words.truncate(comment_at) }
   words
-}
-
-fn start(words: [Str]) -> Record {
-  ["season", number] = words else fail SyntaxError.no_season
-  Record.new(read_season(number))
-}
-
-fn apply(edit record: Record, edit names: NameIndex, words: [Str]) {
-  match words {
-    ["season", number] => record.begin_season(read_season(number))
-    ["branch", name, foliage] => record.add_branch(name, read_foliage(foliage))
-    ["branch", name, foliage, "on", parent] =>
-      record.add_branch(name, read_foliage(foliage), parent)
-    ["foliage", name, foliage] => record.set_foliage(name, read_foliage(foliage))
-    ["dead", name] => record.mark_dead(name)
-    ["cut", _, ..] => record.cut(names.take_cuts(record.tree, words[1..]))
-    else => {
-      keyword = Keyword.from_name(words[0]) else fail SyntaxError.unknown_word(words[0])
-      fail SyntaxError.misused(keyword)
-    }
-  }
 }
 
 fn read_season(word: Str) -> Season {
