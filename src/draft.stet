@@ -9,7 +9,10 @@ pub data Cut { name: Text, position: Size, season: Size? }
 // The earliest season in which adding a cut would leave the smallest excess, which is 0 if it fits.
 pub data Try { name: Text, season: Size, excess: Amount }
 
-type Found = room(at: Size, season: Size) | no_room(List<Try>)
+// A season for a cut, which is given by its place among the draft's cuts.
+data Placement { cut: Size, season: Size }
+
+type Found = room(Placement) | no_room(List<Try>)
 
 // A schedule that's being built. Its cuts are in the order that they were named.
 pub type Draft {
@@ -42,7 +45,7 @@ pub fn Draft.fill(edit self) -> List<Try> {
 
   loop {
     match @search() {
-      :room(at, season) => @cuts[at].season = season
+      :room(found) => @cuts[found.cut].season = found.season
       :no_room(tries) => return tries
     }
   }
@@ -70,48 +73,54 @@ pub fn Draft.seasons_used(self) -> Size {
 // Looks for the first waiting cut that a season has room for, and the earliest such season.
 fn Draft.search(self) -> Found {
   claim match result {
-    :room(at, season) =>
-      at < @cuts.size and @cuts[at].season is none and season < @forecast.season_count()
+    :room(found) => found.cut < @cuts.size
+      and @cuts[found.cut].season is none
+      and found.season < @forecast.season_count()
     :no_room(tries) => @has_no_room(tries)
   }
 
-  stages = @stages()
-  lost = stages.map(stage => stage.taken)
+  losses = @losses()
   var tries = List<Try>()
   for at, cut in @cuts {
     if cut.season is not none { continue }
-    best = @best_try(cut.name, lost, stages.map(stage => stage.taken + stage.on_limbs[at]))
-    if best.excess == 0 { return :room(at, best.season) }
+    best = @best_try(at, losses)
+    if best.excess == 0 { return :room(Placement { cut: at, season: best.season }) }
     tries.push(best)
   }
 
   :no_room(tries)
 }
 
-// Tries adding a cut to each season. `lost` is the foliage that has gone at each stage of the
-// draft, and `lost_with_cut` is the same if this cut has gone too.
-fn Draft.best_try(self, name: Str, lost: [Foliage], lost_with_cut: [Foliage]) -> Try {
-  claim result.name == name and result.excess >= 0 and result.season < @forecast.season_count()
+// Tries adding a waiting cut to each season.
+fn Draft.best_try(self, cut: Size, losses: Losses) -> Try {
+  claim result.name == @cuts[cut].name
+    and result.excess >= 0
+    and result.season < @forecast.season_count()
 
-  var best_season: Size? = none, least: Amount = 0
-  for season in 0..@forecast.season_count() {
-    // Most seasons are ruled out by their own excess, without a look at the others.
-    own_excess = @forecast.excess_in(season, lost, lost_with_cut[season + 1])
-    if best_season is not none and own_excess >= least { continue }
-
-    // Once the cut is made, what has gone doesn't depend on which season it was made in.
-    excess = @forecast.largest_excess(lost[..season + 1] + lost_with_cut[season + 1..])
-    if best_season is none or excess < least {
-      best_season = season
-      least = excess
-    }
+  var best = Try {
+    name: @cuts[cut].name,
+    season: 0,
+    excess: @forecast.largest_excess(other => losses.before(other, Placement { cut, season: 0 })),
   }
 
-  Try { name, season: best_season else panic("a job has at least one season"), excess: least }
+  for season in 1..@forecast.season_count() {
+    added = Placement { cut, season }
+
+    // Most seasons are ruled out by their own excess, without a look at the others.
+    if @forecast.excess_in(season, other => losses.before(other, added)) >= best.excess { continue }
+
+    excess = @forecast.largest_excess(other => losses.before(other, added))
+    if excess < best.excess { best = Try { ..best, season, excess } }
+  }
+
+  best
 }
 
-// What has gone, and what each cut's limb still carries, before each season and after the last.
-fn Draft.stages(self) -> List<Remains> {
+// What a draft's cuts take as the seasons pass. The tree is measured once for a whole search, so
+// that no try has to walk it. There's a stage before each season, and one after the last.
+type Losses { stages: List<Remains> }
+
+fn Draft.losses(self) -> Losses {
   limbs = @cuts.map(cut => cut.position)
   var made = List<Size>(), stages: List<Remains> = [@tree.remains_after([], limbs)]
   for season in 0..@forecast.season_count() {
@@ -120,7 +129,14 @@ fn Draft.stages(self) -> List<Remains> {
     stages.push(if added.is_empty() { stages[season] } else { @tree.remains_after(made, limbs) })
   }
 
-  stages
+  Losses { stages }
+}
+
+// All the live foliage that would be gone before this season, if one more cut were added. Once
+// it's made, that includes whatever its limb would still have carried.
+fn Losses.before(self, season: Size, added: Placement) -> Foliage {
+  stage = @stages[season]
+  if added.season < season { stage.taken + stage.on_limbs[added.cut] } else { stage.taken }
 }
 
 // Whether there's one try for each waiting cut, and each of them is over a limit.
@@ -138,8 +154,4 @@ pub spec fn Draft.times_named(self, name: Str) -> Int { @cuts.count(cut => cut.n
 
 pub spec fn times_in(cuts: [Cut], name: Str, season: Size?) -> Int {
   cuts.count(cut => cut.name == name and cut.season == season)
-}
-
-pub spec fn times_before(cuts: [Cut], name: Str, end: Int) -> Int {
-  cuts.count(cut => cut.name == name and cut.season is some(season) and season < end)
 }

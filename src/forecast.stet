@@ -7,9 +7,11 @@ import ./tree { TreeError }
 
 // `unpruned` has each season's assessment if nothing more is cut.
 pub type Forecast { unpruned: List<Assessment>, run_length: RunLength }
+  claim not @unpruned.is_empty()
 
 // Looks at `count` seasons, starting with `first`.
 pub fn Forecast.new(record: Record, first: Season, count: Size, limits: Limits) -> Forecast {
+  proved require count >= 1
   claim if first >= record.season { succeeds or fails TreeError.too_much_foliage }
   claim if succeeds { result.season_count() == count }
 
@@ -20,23 +22,27 @@ pub fn Forecast.new(record: Record, first: Season, count: Size, limits: Limits) 
 
 pub fn Forecast.season_count(self) -> Size { @unpruned.size }
 
-// The largest excess, over both limits and all the seasons that take live foliage. The cuts take
-// `lost[at]` in all before the season at `at`, so `lost` begins with 0 and ends with their total.
-pub fn Forecast.largest_excess(self, lost: [Foliage]) -> Amount {
-  require lost.size == @unpruned.size + 1
+// The largest excess, over both limits and all the seasons. `lost_before(season)` is all the live
+// foliage that the cuts take before that season. Seasons count from 0, and one more than the last
+// stands for the end, so it runs from 0 up to the cuts' total.
+pub fn Forecast.largest_excess(self, lost_before: fn(Size) -> Foliage) -> Amount {
   claim result >= 0
 
   var largest: Amount = 0
-  for at in 0..@unpruned.size { largest = max(largest, @excess_in(at, lost, lost[at + 1])) }
+  for season in 0..@unpruned.size { largest = max(largest, @excess_in(season, lost_before)) }
   largest
 }
 
-// The same for just the season at `at`, if the cuts have taken `lost_by_end` once it's over.
-pub fn Forecast.excess_in(self, at: Size, lost: [Foliage], lost_by_end: Foliage) -> Amount {
-  if lost_by_end == lost[at] { return 0 }
-  run_start = first_season_of_run(at, @run_length)
-  over_season = overshoot(@unpruned[at].season, lost[at], lost_by_end)
-  over_run = overshoot(@unpruned[at].run, lost[run_start], lost_by_end)
+// How far one season's cuts go over its own limit or its run's, whichever is further. It's 0 if
+// they are within both, or take no live foliage. `lost_before` is as for `largest_excess`.
+pub fn Forecast.excess_in(self, season: Size, lost_before: fn(Size) -> Foliage) -> Amount {
+  lost_by_start = lost_before(season)
+  lost_by_end = lost_before(season + 1)
+  if lost_by_end == lost_by_start { return 0 }
+
+  lost_before_run = lost_before(first_season_of_run(season, @run_length))
+  over_season = overshoot(@unpruned[season].season, lost_by_start, lost_by_end)
+  over_run = overshoot(@unpruned[season].run, lost_before_run, lost_by_end)
   max(max(over_season, over_run), 0)
 }
 

@@ -9,21 +9,28 @@ fn forecast_after(cut: Foliage) -> Forecast {
   Forecast.new(record, 2027, 4, usual)
 }
 
+// `lost` has all that the cuts take before each season, and then their total.
+fn Forecast.excess_for(self, lost: [Foliage]) -> Amount {
+  require lost.size == @season_count() + 1
+
+  @largest_excess(season => lost[season])
+}
+
 test "a recorded cut counts until it leaves the run" {
   forecast = forecast_after(30)
-  expect forecast.largest_excess([0, 17, 17, 17, 17]) == 7
-  expect forecast.largest_excess([0, 0, 17, 17, 17]) == 7
-  expect forecast.largest_excess([0, 0, 0, 17, 17]) == 0
+  expect forecast.excess_for([0, 17, 17, 17, 17]) == 7
+  expect forecast.excess_for([0, 0, 17, 17, 17]) == 7
+  expect forecast.excess_for([0, 0, 0, 17, 17]) == 0
 }
 
 test "each season is measured against the crown that the earlier ones left" {
   forecast = forecast_after(0)
-  expect forecast.largest_excess([0, 10, 10, 10, 25]) == 0
-  expect forecast.largest_excess([0, 10, 10, 10, 25.01]) == 0.01
+  expect forecast.excess_for([0, 10, 10, 10, 25]) == 0
+  expect forecast.excess_for([0, 10, 10, 10, 25.01]) == 0.01
 }
 
 test "a season that takes no live foliage has no excess" {
-  expect forecast_after(500).largest_excess([0, 0, 0, 1, 1]) == 0
+  expect forecast_after(500).excess_for([0, 0, 0, 1, 1]) == 0
 }
 
 test "a forecast gives the excess that assessing each season would" (trial: Trial, picks: [u8; 6]) {
@@ -46,6 +53,6 @@ test "a forecast gives the excess that assessing each season would" (trial: Tria
     record.cut(plan.cuts)
 
     // The later seasons have no cuts yet.
-    expect forecast.largest_excess(lost + List.filled(picks.size - at - 1, lost[at + 1])) == largest
+    expect forecast.excess_for(lost + List.filled(picks.size - at - 1, lost[at + 1])) == largest
   }
 }

@@ -1,6 +1,6 @@
 // Spreads a job over several seasons, and works out what each would take. No growth is assumed.
 import ./amounts { Amount, Foliage }
-import ./draft { Draft, Try, times_before, times_in }
+import ./draft { Cut, Draft, Try, times_in }
 import ./forecast { Forecast }
 import ./record { Assessment, Limits, Plan, Record, Season }
 import ./tree { Condition, Tree, TreeError }
@@ -192,4 +192,9 @@ spec fn Schedule.times_listed(self, name: Str) -> Int {
 
 spec fn times_scheduled(seasons: [ScheduledSeason], name: Str) -> Int {
   seasons.sum(listed => listed.cuts.count(cut => cut.name == name))
+}
+
+// How many of a draft's cuts have this name, and a season before `end`.
+spec fn times_before(cuts: [Cut], name: Str, end: Int) -> Int {
+  cuts.count(cut => cut.name == name and cut.season is some(season) and season < end)
 }
