@@ -6,6 +6,9 @@ import ./record { Assessment, Limits, Plan, first_season_of_run }
 import ./schedule { Schedule, ScheduledSeason }
 import ./tree { Condition, Tree }
 
+// The plan's season or its run, as a report names it, and how it stands against its limit.
+data Period { label: Text, check: LimitCheck }
+
 // `assessment` is the one for this plan, on this tree and under these limits.
 pub fn report(tree: Tree, plan: Plan, limits: Limits, assessment: Assessment) -> Text {
   spec run_start = max(plan.season - limits.run_length + 1, 0)
@@ -22,49 +25,46 @@ pub fn report(tree: Tree, plan: Plan, limits: Limits, assessment: Assessment) ->
   }
 
   first_season = first_season_of_run(plan.season, limits.run_length)
-  season = "season {plan.season}"
-  run = "run {first_season}-{plan.season}"
-  checks: List<(Text, LimitCheck)> = [(season, assessment.season), (run, assessment.run)]
+  periods = [
+    Period { label: "season {plan.season}", check: assessment.season },
+    Period { label: "run {first_season}-{plan.season}", check: assessment.run },
+  ]
 
   var text =
     "Dose: {assessment.dose}% of the live crown ({assessment.taken} of {assessment.crown})\n"
   for name in plan.cuts {
-    shown = printf.replace_control_chars(name)
     match tree.condition_of(name) {
       :alive => {}
-      :dead => text.add("  {shown} is dead wood, and adds nothing\n")
-      :removed => text.add("  {shown} was removed earlier, and adds nothing\n")
+      :dead => text.add("  {printable(name)} is dead wood, and adds nothing\n")
+      :removed => text.add("  {printable(name)} was removed earlier, and adds nothing\n")
     }
   }
 
-  text.add("\n{table_of(checks)}\n")
-  text + conclusion(season, run, assessment)
+  text.add("\n{table_of(periods)}\n")
+  text + conclusion(periods, assessment)
 }
 
-// `season` and `run` name the two periods.
-fn conclusion(season: Str, run: Str, assessment: Assessment) -> Text {
+fn conclusion(periods: [Period; 2], assessment: Assessment) -> Text {
   claim result.bytes
-    == excess_line(season.bytes, assessment.season)
-      + excess_line(run.bytes, assessment.run)
+    == excess_line(periods[0].label.bytes, periods[0].check)
+      + excess_line(periods[1].label.bytes, periods[1].check)
       + verdict_line(assessment).bytes
 
-  describe_excess(season, assessment.season)
-    + describe_excess(run, assessment.run)
-    + verdict(assessment)
-    + "\n"
+  describe_excess(periods[0]) + describe_excess(periods[1]) + verdict(assessment) + "\n"
 }
 
-fn describe_excess(period: Str, check: LimitCheck) -> Text {
-  if not check.is_over() { return "" }
-  "Over the limit for {period} by {check.excess} of foliage"
-    + " ({check.excess_share()} percentage points).\n"
+fn describe_excess(period: Period) -> Text {
+  if not period.check.is_over() { return "" }
+  "Over the limit for {period.label} by {period.check.excess} of foliage"
+    + " ({period.check.excess_share()} percentage points).\n"
 }
 
-fn table_of(checks: [(Text, LimitCheck)]) -> Text {
+fn table_of(periods: [Period; 2]) -> Text {
   var rows: List<List<Text>> = [["", "Earlier", "With plan", "Allowed", "Crown", "Share", "Limit"]]
-  for (period, check) in checks {
+  for period in periods {
+    check = period.check
     amounts = [check.earlier, check.total, check.allowed, check.baseline].map(amount => "{amount}")
-    rows.push([period] + amounts + ["{check.share}%", "{check.limit}%"])
+    rows.push([period.label] + amounts + ["{check.share}%", "{check.limit}%"])
   }
 
   unicode.format_table(rows, [:left, :right, :right, :right, :right, :right, :right])
@@ -87,7 +87,7 @@ pub fn report_schedule(schedule: Schedule) -> Text {
 
   var text = schedule.seasons.map(listed => describe_season(listed)).join("")
   for cut in schedule.left_over {
-    text.add("left over: {printf.replace_control_chars(cut.name)} {cut.foliage},")
+    text.add("left over: {printable(cut.name)} {cut.foliage},")
     text.add(" over by {cut.excess} at best (season {cut.best_season})\n")
   }
 
@@ -102,7 +102,7 @@ fn describe_season(listed: ScheduledSeason) -> Text {
   var text = "season {listed.season}: {found.taken} of {found.crown},"
     + " season share {found.season.share}%, run share {found.run.share}%\n"
   for cut in listed.cuts {
-    text.add("  {printf.replace_control_chars(cut.name)} {cut.adds}{remark(cut.condition)}\n")
+    text.add("  {printable(cut.name)} {cut.adds}{remark(cut.condition)}\n")
   }
 
   text
@@ -113,6 +113,11 @@ table remark(condition: Condition) -> Str {
   :dead    => " (dead wood)"
   :removed => " (removed earlier)"
 }
+
+// A record's file can't have a control character in a name, but the library's caller can give a
+// Record any name. Printed as it is, such a name could forge a line of the report, or drive the
+// terminal.
+fn printable(name: Str) -> Text { printf.replace_control_chars(name) }
 
 // What a report has to say of one limit.
 spec fn excess_line(period: [u8], check: LimitCheck) -> [u8] {
