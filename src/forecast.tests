@@ -34,15 +34,15 @@ test "a season that takes no live foliage has no excess" {
 }
 
 test "a forecast gives the excess that assessing each season would" (trial: Trial, picks: [u8; 6]) {
-  outcome = trial.outcome()
-  var record = record_file.read(outcome.file())
-  limits = outcome.limits()
+  request = trial.request()
+  var record = record_file.read(request.file())
+  limits = request.limits()
   first = record.season + trial.wait
   forecast = Forecast.new(record, first, picks.size, limits)
 
   var lost: List<Foliage> = [0], largest: Amount = 0
   for at, pick in picks {
-    plan = Plan { season: first + at, cuts: [outcome.pick(pick)] }
+    plan = Plan { season: first + at, cuts: [request.model.pick(pick)] }
     found = record.assess(plan, limits)
     if found.taken > 0 {
       largest = max(largest, max(found.season.excess, found.run.excess))

@@ -1,6 +1,6 @@
 // These tests run the real main on a simulated machine.
 import server/scenarios { CommandResult, run_command, start_command }
-import ./model { FaultyTrial, PatternTrial, SpreadTrial, Trial }
+import ./model { FaultyTrial, PatternTrial, SpreadTrial, Trial, expected_report, expected_schedule }
 
 const oak: Str = embed "../examples/oak.txt"
 const usual = "--season 2027 --season-limit 25 --run-limit 40 --run-length 3"
@@ -190,10 +190,11 @@ test "a name may begin with # or -, and a run starts no earlier than season 0" w
 }
 
 test "the whole report and the exit code match a simple model" (trial: Trial) with scenarios {
-  outcome = trial.outcome()
+  request = trial.request()
+  (stdout, exit_code) = expected_report(request)
   with_tool(() => {
-    expect run_command("- {outcome.arguments()}", input: outcome.file())
-      == CommandResult { exit_code: if outcome.fits() { 0 } else { 1 }, stdout: outcome.report() }
+    expect run_command("- {request.arguments()}", input: request.file())
+      == CommandResult { exit_code, stdout }
   })
 }
 
@@ -223,10 +224,10 @@ test "a mistake in any record exits with 2, and gives no dose" (trial: FaultyTri
 }
 
 test "a misspelled cut in any plan exits with 2, and gives no dose" (trial: Trial) with scenarios {
-  outcome = trial.outcome()
+  request = trial.request()
   with_tool(() => {
-    for arguments in ["0x {outcome.arguments()}", "{outcome.arguments()} 0x"] {
-      expect run_command("- {arguments}", input: outcome.file())
+    for arguments in ["0x {request.arguments()}", "{request.arguments()} 0x"] {
+      expect run_command("- {arguments}", input: request.file())
         == wrong_input("there is no branch named '0x'")
     }
   })
@@ -392,10 +393,12 @@ test "dead wood is scheduled in a season that's already over its limits" with sc
 test "the whole schedule and the exit code match a simple model" (trial: SpreadTrial)
     with scenarios {
   job = trial.job()
-  (stdout, exit_code) = job.output()
+  (stdout, exit_code) = expected_schedule(job)
   with_tool(() => {
-    expect run_command("- {job.arguments()}", input: job.file())
-      == CommandResult { exit_code, stdout }
+    expect run_command(
+      "- {job.request.arguments()} --spread {job.spread}",
+      input: job.request.file(),
+    ) == CommandResult { exit_code, stdout }
   })
 }
 

@@ -38,7 +38,7 @@ data PastCut { season: Int, crown_before: Int, removed: Int }
 data Mistake { number: Int, line: Text }
 
 // `lines` has the lines that were accepted, and `mistakes` has the others.
-data Model {
+pub data Model {
   season: Int,
   wood: List<Wood> = [],
   past: List<PastCut> = [],
@@ -63,6 +63,10 @@ fn Model.cut(edit self, cuts: [Text]) -> Int {
 }
 
 fn Model.find(self, name: Str) -> Int? { @wood.find_where(wood => wood.name == name) }
+
+fn Model.wood_named(self, name: Str) -> Wood {
+  @wood[@find(name) else panic("a trial only cuts its own branches")]
+}
 
 // The names that the user would have typed without patterns. A word that stands for no branch stays
 // as it is.
@@ -179,7 +183,7 @@ fn Model.write(edit self, line: Str) {
   }
 }
 
-fn Model.pick(self, pick: u8) -> Text { @wood[Int(pick) % @wood.size].name }
+pub fn Model.pick(self, pick: u8) -> Text { @wood[Int(pick) % @wood.size].name }
 
 // A generated branch is named for its position.
 fn Model.take_step(edit self, step: Step) {
@@ -219,40 +223,81 @@ pub data Trial {
   per_run: LimitChoice,
 }
 
-// The numbers for one season, or one run of seasons.
-data Figures { period: Text, earlier: Int, total: Int, baseline: Int, limit: Int, excess: Int }
+pub fn Trial.request(self) -> Request {
+  model = history(@steps)
+  names = @picks.first_items(3).map(pick => model.pick(pick))
+  season = model.season + @wait
+  unlimited = Rules { per_season: 10_000, per_run: 10_000, run_length: @seasons_before + 1 }
+  found = unlimited.judge(model, season, names)
+  rules = Rules {
+    ..unlimited,
+    per_season: @per_season.limit_for(found.season.share()),
+    per_run: @per_run.limit_for(found.run.share()),
+  }
 
-// A trial's record and plan, and what should come of them.
-pub type Outcome {
-  model: Model,
-  cuts: List<Text>,
-  plan_season: Int,
-  run_length: Int,
-  taken: Int,
-  season: Figures,
-  run: Figures,
+  Request { model, names, season, rules }
 }
 
-pub fn Trial.outcome(self) -> Outcome {
-  model = history(@steps)
-  cuts = @picks.first_items(3).map(pick => model.pick(pick))
-  var pruned = copy model
-  taken = pruned.cut(cuts)
-
-  season = model.season + @wait
-  run = List.filled_by(@seasons_before + 1, back => season - back).filter(past => past >= 0)
-  Outcome {
-    model,
-    cuts,
-    plan_season: season,
-    run_length: @seasons_before + 1,
-    taken,
-    season: model.figures("season {season}", [season], taken, @per_season),
-    run: model.figures("run {run[run.size - 1]}-{season}", run, taken, @per_run),
+fn LimitChoice.limit_for(self, plan_share: Int) -> Int {
+  match self {
+    :fixed(limit) => limit
+    :just_enough => min(plan_share, 10_000)
+    :just_short => (plan_share - 1).clamp(0, 10_000)
   }
 }
 
-fn Model.figures(self, period: Str, seasons: [Int], taken: Int, choice: LimitChoice) -> Figures {
+// A record, a plan and the limits. `names` are as the user gave them, and may repeat.
+pub data Request { model: Model, names: List<Text>, season: Int, rules: Rules }
+
+pub fn Request.verdict(self) -> Verdict { @rules.judge(@model, @season, @names) }
+
+pub fn Request.file(self) -> Text { @model.lines.join("\n") + "\n" }
+
+pub fn Request.limits(self) -> Limits {
+  Limits {
+    per_season: Percent.units(@rules.per_season),
+    per_run: Percent.units(@rules.per_run),
+    run_length: @rules.run_length,
+  }
+}
+
+// The command line, after the record's name.
+pub fn Request.arguments(self) -> Text {
+  @names.map(name => "{name} ").join("")
+    + "--season {@season} --run-length {@rules.run_length}"
+    + " --season-limit {decimal(@rules.per_season)} --run-limit {decimal(@rules.per_run)}"
+}
+
+// The user's limits, in hundredths of a percent.
+pub data Rules { per_season: Int, per_run: Int, run_length: Int }
+
+// The numbers for one season, or one run of seasons.
+pub data Figures { earlier: Int, total: Int, baseline: Int, limit: Int, excess: Int }
+
+pub fn Figures.share(self) -> Int { share(@total, @baseline) }
+
+// What should come of an ordinary plan.
+pub data Verdict { crown: Int, taken: Int, season: Figures, run: Figures }
+
+pub fn Verdict.fits(self) -> Bool { @taken == 0 or (@season.excess == 0 and @run.excess == 0) }
+
+// The seasons of the run that ends with `last`, latest first.
+fn Rules.run(self, last: Int) -> List<Int> {
+  List.filled_by(@run_length, back => last - back).filter(past => past >= 0)
+}
+
+fn Rules.judge(self, model: Model, season: Int, cuts: [Text]) -> Verdict {
+  var pruned = copy model
+  taken = pruned.cut(cuts)
+  Verdict {
+    crown: model.crown(),
+    taken,
+    season: model.figures([season], taken, @per_season),
+    run: model.figures(@run(season), taken, @per_run),
+  }
+}
+
+fn Model.figures(self, seasons: [Int], taken: Int, limit: Int) -> Figures {
   recent = @past.filter(cut => seasons.has(cut.season))
   earlier = recent.sum(cut => cut.removed)
   total = earlier + taken
@@ -261,16 +306,11 @@ fn Model.figures(self, period: Str, seasons: [Int], taken: Int, choice: LimitCho
     at => recent[at].crown_before + recent[..at].sum(cut => cut.removed),
   )
   baseline = min(uncut_crowns.min() else @crown(), @crown() + earlier)
-  limit = match choice {
-    :fixed(limit) => limit
-    :just_enough => min(share(total, baseline), 10_000)
-    :just_short => (share(total, baseline) - 1).clamp(0, 10_000)
-  }
 
   // The excess is how much foliage would have to be given back.
   var excess = 0
   while (total - excess) * 10_000 > limit * baseline { excess += 1 }
-  Figures { period, earlier, total, baseline, limit, excess }
+  Figures { earlier, total, baseline, limit, excess }
 }
 
 // In hundredths of a percent, rounded up.
@@ -280,34 +320,13 @@ fn share(part: Int, crown: Int) -> Int {
 
 fn decimal(hundredths: Int) -> Text { "{hundredths / 100}.{(hundredths % 100).zero_pad(2)}" }
 
-pub fn Outcome.fits(self) -> Bool { @taken == 0 or (@season.excess == 0 and @run.excess == 0) }
-
-pub fn Outcome.file(self) -> Text { @model.lines.join("\n") + "\n" }
-
-pub fn Outcome.pick(self, pick: u8) -> Text { @model.pick(pick) }
-
-pub fn Outcome.limits(self) -> Limits {
-  Limits {
-    per_season: Percent.units(@season.limit),
-    per_run: Percent.units(@run.limit),
-    run_length: @run_length,
-  }
-}
-
-// The command line, after the record's name.
-pub fn Outcome.arguments(self) -> Text {
-  @cuts.map(name => "{name} ").join("")
-    + "--season {@plan_season} --run-length {@run_length}"
-    + " --season-limit {decimal(@season.limit)} --run-limit {decimal(@run.limit)}"
-}
-
-// All that the command should print.
-pub fn Outcome.report(self) -> Text {
-  crown = @model.crown()
-  var text = "Dose: {decimal(share(@taken, crown))}% of the live crown"
-    + " ({decimal(@taken)} of {decimal(crown)})\n"
-  for name in @cuts {
-    wood = @model.wood[@model.find(name) else panic("a trial only cuts its own branches")]
+// All that the command should print for an ordinary plan, and its exit code.
+pub fn expected_report(request: Request) -> (Text, u8) {
+  found = request.verdict()
+  var text = "Dose: {decimal(share(found.taken, found.crown))}% of the live crown"
+    + " ({decimal(found.taken)} of {decimal(found.crown)})\n"
+  for name in request.names {
+    wood = request.model.wood_named(name)
     if wood.is_gone {
       text.add("  {name} was removed earlier, and adds nothing\n")
     } else if wood.is_dead {
@@ -315,30 +334,36 @@ pub fn Outcome.report(self) -> Text {
     }
   }
 
+  run = request.rules.run(request.season)
+  periods: List<(Text, Figures)> = [
+    ("season {request.season}", found.season),
+    ("run {run[run.size - 1]}-{request.season}", found.run),
+  ]
   headings: List<Text> = ["", "Earlier", "With plan", "Allowed", "Crown", "Share", "Limit"]
-  text.add("\n{in_columns([headings, @season.row(), @run.row()])}\n")
-  for figures in [@season, @run] {
+  rows = periods.map(((period, figures)) => row_for(period, figures))
+  text.add("\n{in_columns([headings] + rows)}\n")
+  for (period, figures) in periods {
     if figures.excess == 0 { continue }
-    points = share(figures.total, figures.baseline) - figures.limit
+    points = figures.share() - figures.limit
     expect points > 0
-    text.add("Over the limit for {figures.period} by {decimal(figures.excess)} of foliage")
+    text.add("Over the limit for {period} by {decimal(figures.excess)} of foliage")
     text.add(" ({decimal(points)} percentage points).\n")
   }
 
-  if @taken == 0 { return text + "FITS: the plan takes no live foliage.\n" }
-  if @fits() { return text + "FITS: the plan is within both limits.\n" }
-  text + "REFUSED: the plan doesn't fit the limits.\n"
+  if found.taken == 0 { return (text + "FITS: the plan takes no live foliage.\n", 0) }
+  if found.fits() { return (text + "FITS: the plan is within both limits.\n", 0) }
+  (text + "REFUSED: the plan doesn't fit the limits.\n", 1)
 }
 
-fn Figures.row(self) -> List<Text> {
+fn row_for(period: Str, figures: Figures) -> List<Text> {
   [
-    @period,
-    decimal(@earlier),
-    decimal(@total),
-    decimal(@limit * @baseline / 10_000),
-    decimal(@baseline),
-    "{decimal(share(@total, @baseline))}%",
-    "{decimal(@limit)}%",
+    period,
+    decimal(figures.earlier),
+    decimal(figures.total),
+    decimal(figures.limit * figures.baseline / 10_000),
+    decimal(figures.baseline),
+    "{decimal(figures.share())}%",
+    "{decimal(figures.limit)}%",
   ]
 }
 
@@ -370,52 +395,30 @@ pub data SpreadTrial {
 
 type Spread = Int where 1 <= it <= 5
 
-// `names` are as the user gave them, and may repeat.
-pub type Job {
-  model: Model,
-  pub readonly names: List<Text>,
-  pub readonly first: Int,
-  pub readonly spread: Int,
-  per_season: Int,
-  per_run: Int,
-  run_length: Int,
-}
-
-// The season of each cut that has one.
-type Placed = Map<Text, Int>
-
 pub fn SpreadTrial.job(self) -> Job {
   model = history(@steps)
-  Job {
-    model,
-    names: @picks[@unnamed..].map(pick => model.pick(pick)),
-    first: model.season + @wait,
-    spread: @spread,
+  rules = Rules {
     per_season: 1000 + Int(@per_season) * 337 % 4000,
     per_run: 2000 + Int(@per_run) * 733 % 6000,
     run_length: @seasons_before + 1,
   }
+
+  names = @picks[@unnamed..].map(pick => model.pick(pick))
+  Job { request: Request { model, names, season: model.season + @wait, rules }, spread: @spread }
 }
 
-pub fn Job.file(self) -> Text { @model.lines.join("\n") + "\n" }
+// A request to spread the cuts over this many seasons.
+pub data Job { request: Request, spread: Int }
 
-pub fn Job.limits(self) -> Limits {
-  Limits {
-    per_season: Percent.units(@per_season),
-    per_run: Percent.units(@per_run),
-    run_length: @run_length,
-  }
-}
+// The season of each cut that has one.
+type Placed = Map<Text, Int>
 
-// The command line, after the record's name.
-pub fn Job.arguments(self) -> Text {
-  "{@names.join(" ")} --season {@first} --spread {@spread} --run-length {@run_length}"
-    + " --season-limit {decimal(@per_season)} --run-limit {decimal(@per_run)}"
-}
+fn Job.seasons(self) -> List<Int> { List.filled_by(@spread, at => @request.season + at) }
 
+// With no season, it returns the cuts that still wait.
 fn Job.cuts_in(self, placed: Placed, season: Int?) -> List<Text> {
   var cuts = List<Text>()
-  for name in @names {
+  for name in @request.names {
     if placed.get(name) == season { cuts.push_unique(name) }
   }
 
@@ -423,28 +426,24 @@ fn Job.cuts_in(self, placed: Placed, season: Int?) -> List<Text> {
 }
 
 // Judges these cuts as an ordinary plan for this season, and then records them.
-fn Job.prune(self, edit model: Model, season: Int, cuts: [Text]) -> (Int, Figures, Figures) {
-  var pruned = copy model
-  taken = pruned.cut(cuts)
-  run = List.filled_by(@run_length, back => season - back)
-  season_figures = model.figures("", [season], taken, :fixed(@per_season))
-  run_figures = model.figures("", run, taken, :fixed(@per_run))
-  if taken > 0 {
-    pruned.past.push(PastCut { season, crown_before: model.crown(), removed: taken })
+fn Job.prune(self, edit model: Model, season: Int, cuts: [Text]) -> Verdict {
+  found = @request.rules.judge(model, season, cuts)
+  removed = model.cut(cuts)
+  if removed > 0 {
+    model.past.push(PastCut { season, crown_before: found.crown, removed })
   }
 
-  model = pruned
-  (taken, season_figures, run_figures)
+  found
 }
 
 // The largest excess in the whole schedule, if this cut is added to this season.
 fn Job.excess_with(self, placed: Placed, name: Str, tried: Int) -> Int {
-  var schedule = copy placed, model = copy @model, largest = 0
+  var schedule = copy placed, model = copy @request.model, largest = 0
   schedule[name] = tried
-  for season in @first..@first + @spread {
-    (taken, season_figures, run) = @prune(edit model, season, @cuts_in(schedule, season))
-    if taken > 0 {
-      largest = max(largest, max(season_figures.excess, run.excess))
+  for season in @seasons() {
+    found = @prune(edit model, season, @cuts_in(schedule, season))
+    if found.taken > 0 {
+      largest = max(largest, max(found.season.excess, found.run.excess))
     }
   }
 
@@ -453,7 +452,7 @@ fn Job.excess_with(self, placed: Placed, name: Str, tried: Int) -> Int {
 
 fn Job.next_placement(self, placed: Placed) -> (Text, Int)? {
   for name in @cuts_in(placed, none) {
-    for season in @first..@first + @spread {
+    for season in @seasons() {
       if @excess_with(placed, name, season) == 0 { return (name, season) }
     }
   }
@@ -461,27 +460,31 @@ fn Job.next_placement(self, placed: Placed) -> (Text, Int)? {
   none
 }
 
-// All that the command should print, and its exit code.
-pub fn Job.output(self) -> (Text, u8) {
+fn Job.place_all(self) -> Placed {
   var placed: Placed = Map()
   while @next_placement(placed) is some((name, season)) { placed[name] = season }
+  placed
+}
 
-  var text = "", model = copy @model, listed = copy @model
-  for season in @first..@first + @spread {
+// All that the command should print for a job, and its exit code.
+pub fn expected_schedule(job: Job) -> (Text, u8) {
+  placed = job.place_all()
+  recorded = job.request.model
+  var text = "", model = copy recorded, listed = copy recorded
+  for season in job.seasons() {
     if not placed.any((_, other) => other >= season) { break }
-    cuts = @cuts_in(placed, season)
-    crown = model.crown()
-    (taken, season_figures, run) = @prune(edit model, season, cuts)
+    cuts = job.cuts_in(placed, season)
+    found = job.prune(edit model, season, cuts)
     if cuts.is_empty() {
       text.add("season {season}: no cuts\n")
       continue
     }
 
-    text.add("season {season}: {decimal(taken)} of {decimal(crown)}")
-    text.add(", season share {decimal(share(season_figures.total, season_figures.baseline))}%")
-    text.add(", run share {decimal(share(run.total, run.baseline))}%\n")
+    text.add("season {season}: {decimal(found.taken)} of {decimal(found.crown)}")
+    text.add(", season share {decimal(found.season.share())}%")
+    text.add(", run share {decimal(found.run.share())}%\n")
     for name in cuts {
-      wood = @model.wood[@model.find(name) else panic("a trial only cuts its own branches")]
+      wood = recorded.wood_named(name)
       text.add("  {name} {decimal(listed.cut([name]))}")
       if wood.is_gone { text.add(" (removed earlier)") }
       if wood.is_dead and not wood.is_gone { text.add(" (dead wood)") }
@@ -489,10 +492,10 @@ pub fn Job.output(self) -> (Text, u8) {
     }
   }
 
-  left_over = @cuts_in(placed, none)
+  left_over = job.cuts_in(placed, none)
   for name in left_over {
     var pruned = copy model
-    tries = List.filled_by(@spread, at => (@excess_with(placed, name, @first + at), @first + at))
+    tries = job.seasons().map(tried => (job.excess_with(placed, name, tried), tried))
     (excess, season) = tries.sorted()[0]
     text.add("left over: {name} {decimal(pruned.cut([name]))}")
     text.add(", over by {decimal(excess)} at best (season {season})\n")
@@ -649,18 +652,19 @@ test "a mistake anywhere in a history is an error at its line" (trial: FaultyTri
 }
 
 test "the dose, the excess and the verdict match a simple model" (trial: Trial) {
-  outcome = trial.outcome()
-  plan = Plan { season: outcome.plan_season, cuts: outcome.cuts }
-  assessment = record_file.read(outcome.file()).assess(plan, outcome.limits())
-  expect assessment.crown.units == outcome.model.crown()
-  expect assessment.taken.units == outcome.taken
-  for (check, figures) in [(assessment.season, outcome.season), (assessment.run, outcome.run)] {
+  request = trial.request()
+  expected = request.verdict()
+  plan = Plan { season: request.season, cuts: request.names }
+  assessment = record_file.read(request.file()).assess(plan, request.limits())
+  expect assessment.crown.units == expected.crown
+  expect assessment.taken.units == expected.taken
+  for (check, figures) in [(assessment.season, expected.season), (assessment.run, expected.run)] {
     expect check.total.units == figures.total
     expect check.baseline.units == figures.baseline
     expect check.excess.units == figures.excess
   }
 
-  expect assessment.fits() == outcome.fits()
+  expect assessment.fits() == expected.fits()
 }
 
 type Reading = story(Model) | wrong_line(Int) | nothing

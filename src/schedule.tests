@@ -70,16 +70,18 @@ test "the largest crown can be spread, unless a run's cuts make it too much to c
 }
 
 fn schedule_of(job: Job, names: [Text]) -> Schedule {
-  spread(record_file.read(job.file()), plan_for(names, job.first), job.limits(), job.spread)
+  record = record_file.read(job.request.file())
+  spread(record, plan_for(names, job.request.season), job.request.limits(), job.spread)
 }
 
 fn ScheduledSeason.names(self) -> List<Text> { @cuts.map(cut => cut.name) }
 
 test "each season fits as an ordinary plan if the schedule is followed" (trial: SpreadTrial) {
   job = trial.job()
-  var file = job.file()
-  for listed in schedule_of(job, job.names).seasons {
-    found = record_file.read(file).assess(plan_for(listed.names(), listed.season), job.limits())
+  var file = job.request.file()
+  for listed in schedule_of(job, job.request.names).seasons {
+    plan = plan_for(listed.names(), listed.season)
+    found = record_file.read(file).assess(plan, job.request.limits())
     expect found.fits() and found == listed.assessment
     expect listed.cuts.sum(cut => cut.adds) == found.taken
     if not listed.cuts.is_empty() {
@@ -90,9 +92,9 @@ test "each season fits as an ordinary plan if the schedule is followed" (trial: 
 
 test "naming more cuts at the end moves none that had a season" (trial: SpreadTrial) {
   job = trial.job()
-  whole = schedule_of(job, job.names)
-  for count in 1..job.names.size {
-    for at, listed in schedule_of(job, job.names[..count]).seasons {
+  whole = schedule_of(job, job.request.names)
+  for count in 1..job.request.names.size {
+    for at, listed in schedule_of(job, job.request.names[..count]).seasons {
       expect listed.names().all(name => whole.seasons[at].names().has(name))
     }
   }
