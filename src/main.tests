@@ -1,6 +1,7 @@
 // These tests run the real main on a simulated machine.
 import server/scenarios { CommandResult, run_command, start_command }
-import ./model { FaultyTrial, PatternTrial, SpreadTrial, Trial, expected_report, expected_schedule }
+import ./model { FaultyTrial, PatternTrial, SpreadTrial, Trial }
+import ./model/wording { expected_report, expected_schedule }
 
 const oak: Str = embed "../examples/oak.txt"
 const usual = "--season 2027 --season-limit 25 --run-limit 40 --run-length 3"

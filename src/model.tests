@@ -1,8 +1,9 @@
-// Compares the library, driven through its file format, with a slow model that was written from
-// the spec and README.md. The model counts in whole hundredths, and calls none of the real code.
-// main.tests compares the command with it too.
-import unicode
-import ./amounts { Percent }
+// Generates trials, and compares the library with the slow model in model/ on them.
+import ./model/history { Model, decimal, most_foliage }
+import ./model/judging { Rules }
+import ./model/reading { line_breaks, read_by_model }
+import ./model/request { Request }
+import ./model/spreading { Job }
 import ./record { Limits, Plan, Record }
 import ./record_file
 import ./tree { Condition }
@@ -19,171 +20,6 @@ type Step =
 
 type Few = Int where 0 <= it <= 3
 type Hundredths = Int where 0 <= it <= 10_000
-type Number = Decimal(2)
-
-const most_foliage = 100_000_000_000_000
-
-// `path` has the names from a branch's stem to itself.
-data Wood {
-  name: Text,
-  path: List<Text>,
-  foliage: Int,
-  is_dead: Bool = false,
-  is_gone: Bool = false,
-}
-
-data PastCut { season: Int, crown_before: Int, removed: Int }
-
-// A line that would be a mistake if it had this number.
-data Mistake { number: Int, line: Text }
-
-// `lines` has the lines that were accepted, and `mistakes` has the others.
-pub data Model {
-  season: Int,
-  wood: List<Wood> = [],
-  past: List<PastCut> = [],
-  lines: List<Text> = [],
-  mistakes: List<Mistake> = [],
-}
-
-fn Wood.is_live(self) -> Bool { not @is_dead and not @is_gone }
-
-fn Model.crown(self) -> Int {
-  @wood.filter(wood => wood.is_live()).sum(wood => wood.foliage)
-}
-
-// Cuts, and measures how much smaller the crown is afterward.
-fn Model.cut(edit self, cuts: [Text]) -> Int {
-  before = @crown()
-  for edit wood in @wood {
-    if cuts.any(name => wood.path.has(name)) { wood.is_gone = true }
-  }
-
-  before - @crown()
-}
-
-fn Model.find(self, name: Str) -> Int? { @wood.find_where(wood => wood.name == name) }
-
-fn Model.wood_named(self, name: Str) -> Wood {
-  @wood[@find(name) else panic("a trial only cuts its own branches")]
-}
-
-// The names that the user would have typed without patterns. A word that stands for no branch stays
-// as it is.
-fn Model.typed(self, words: [Text]) -> List<Text> {
-  var names = List<Text>()
-  for word in words {
-    family = @wood.filter(wood => {
-      List
-        .filled_by(wood.name.size + 1, end => end)
-        .any(end => concat([wood.name.bytes[..end], "*"]) == word.bytes)
-    })
-
-    standing = family.filter(wood => not wood.is_gone).map(wood => wood.name)
-    if @find(word) is not none or standing.is_empty() {
-      names.push(word)
-    } else {
-      names += standing
-    }
-  }
-
-  names
-}
-
-// Returns the model after one line of the record, or none if that line is a mistake.
-fn Model.after(self, words: [Text]) -> Model? {
-  if words is ["branch", new_name, ..] and not is_as_it_looks(new_name) { return none }
-
-  var next = copy self
-  match words {
-    ["season", number] => {
-      next.season = try number.to_int()
-      if next.season < @season { return none }
-    }
-    ["branch", name, foliage] => {
-      next.wood.push(Wood { name, path: [name], foliage: try foliage_in(foliage) })
-    }
-    ["branch", name, foliage, "on", parent_name] => {
-      parent = @wood[try @find(parent_name)]
-      if not parent.is_live() { return none }
-      next.wood.push(Wood { name, path: parent.path + [name], foliage: try foliage_in(foliage) })
-    }
-    ["foliage", name, foliage] => {
-      at = try @find(name)
-      if not @wood[at].is_live() { return none }
-      next.wood[at].foliage = try foliage_in(foliage)
-    }
-    ["dead", name] => {
-      if @wood[try @find(name)].is_gone { return none }
-      for edit wood in next.wood {
-        if wood.path.has(name) { wood.is_dead = true }
-      }
-    }
-    ["cut", _, ..] => {
-      names = @typed(words[1..])
-      if names.any(name => @find(name) is none) { return none }
-      removed = next.cut(names)
-      if removed > 0 {
-        next.past.push(PastCut { season: @season, crown_before: @crown(), removed })
-      }
-    }
-    else => return none
-  }
-
-  is_name_reused = Set.of(next.wood.map(wood => wood.name)).size < next.wood.size
-  if is_name_reused or next.crown() > most_foliage { none } else { next }
-}
-
-// The first and last code of each run of white-space, control or default-ignorable characters.
-const unseen_codes: List<(Int, Int)> = [
-  (0, 0x20),
-  (0x7f, 0xa0),
-  (0xad, 0xad),
-  (0x34f, 0x34f),
-  (0x61c, 0x61c),
-  (0x115f, 0x1160),
-  (0x1680, 0x1680),
-  (0x17b4, 0x17b5),
-  (0x180b, 0x180f),
-  (0x2000, 0x200f),
-  (0x2028, 0x202f),
-  (0x205f, 0x206f),
-  (0x3000, 0x3000),
-  (0x3164, 0x3164),
-  (0xfe00, 0xfe0f),
-  (0xfeff, 0xfeff),
-  (0xffa0, 0xffa0),
-  (0xfff0, 0xfff8),
-  (0x1bca0, 0x1bca3),
-  (0x1d173, 0x1d17a),
-  (0xe0000, 0xe0fff),
-]
-
-fn is_as_it_looks(name: Str) -> Bool {
-  name.char_list().all(char => not unseen_codes.any(((first, last)) => first <= Int(char) <= last))
-    and unicode.nfc(unicode.nfd(name)) == name
-}
-
-fn foliage_in(word: Str) -> Int? {
-  if word.bytes.find_last_where(byte => not byte.is_digit()) is some(at) {
-    if word[at] == '.' and at + 3 < word.size { return none }
-  }
-
-  hundredths = (try Number.read(word)).units
-  if 0 <= hundredths <= most_foliage { hundredths } else { none }
-}
-
-// Adds a line to the record, or sets it aside if it's a mistake.
-fn Model.write(edit self, line: Str) {
-  if @after(line.words().map(word => Text(word))) is some(next) {
-    self = next
-    @lines.push(line)
-  } else {
-    @mistakes.push(Mistake { number: @lines.size + 1, line })
-  }
-}
-
-pub fn Model.pick(self, pick: u8) -> Text { @wood[Int(pick) % @wood.size].name }
 
 // A generated branch is named for its position.
 fn Model.take_step(edit self, step: Step) {
@@ -246,141 +82,6 @@ fn LimitChoice.limit_for(self, plan_share: Int) -> Int {
   }
 }
 
-// A record, a plan and the limits. `names` are as the user gave them, and may repeat.
-pub data Request { model: Model, names: List<Text>, season: Int, rules: Rules }
-
-pub fn Request.verdict(self) -> Verdict { @rules.judge(@model, @season, @names) }
-
-pub fn Request.file(self) -> Text { @model.lines.join("\n") + "\n" }
-
-pub fn Request.limits(self) -> Limits {
-  Limits {
-    per_season: Percent.units(@rules.per_season),
-    per_run: Percent.units(@rules.per_run),
-    run_length: @rules.run_length,
-  }
-}
-
-// The command line, after the record's name.
-pub fn Request.arguments(self) -> Text {
-  @names.map(name => "{name} ").join("")
-    + "--season {@season} --run-length {@rules.run_length}"
-    + " --season-limit {decimal(@rules.per_season)} --run-limit {decimal(@rules.per_run)}"
-}
-
-// The user's limits, in hundredths of a percent.
-pub data Rules { per_season: Int, per_run: Int, run_length: Int }
-
-// The numbers for one season, or one run of seasons.
-pub data Figures { earlier: Int, total: Int, baseline: Int, limit: Int, excess: Int }
-
-pub fn Figures.share(self) -> Int { share(@total, @baseline) }
-
-// What should come of an ordinary plan.
-pub data Verdict { crown: Int, taken: Int, season: Figures, run: Figures }
-
-pub fn Verdict.fits(self) -> Bool { @taken == 0 or (@season.excess == 0 and @run.excess == 0) }
-
-// The seasons of the run that ends with `last`, latest first.
-fn Rules.run(self, last: Int) -> List<Int> {
-  List.filled_by(@run_length, back => last - back).filter(past => past >= 0)
-}
-
-fn Rules.judge(self, model: Model, season: Int, cuts: [Text]) -> Verdict {
-  var pruned = copy model
-  taken = pruned.cut(cuts)
-  Verdict {
-    crown: model.crown(),
-    taken,
-    season: model.figures([season], taken, @per_season),
-    run: model.figures(@run(season), taken, @per_run),
-  }
-}
-
-fn Model.figures(self, seasons: [Int], taken: Int, limit: Int) -> Figures {
-  recent = @past.filter(cut => seasons.has(cut.season))
-  earlier = recent.sum(cut => cut.removed)
-  total = earlier + taken
-  uncut_crowns = List.filled_by(
-    recent.size,
-    at => recent[at].crown_before + recent[..at].sum(cut => cut.removed),
-  )
-  baseline = min(uncut_crowns.min() else @crown(), @crown() + earlier)
-
-  // The excess is how much foliage would have to be given back.
-  var excess = 0
-  while (total - excess) * 10_000 > limit * baseline { excess += 1 }
-  Figures { earlier, total, baseline, limit, excess }
-}
-
-// In hundredths of a percent, rounded up.
-fn share(part: Int, crown: Int) -> Int {
-  if part == 0 { 0 } else { (part * 10_000 + crown - 1) / crown }
-}
-
-fn decimal(hundredths: Int) -> Text { "{hundredths / 100}.{(hundredths % 100).zero_pad(2)}" }
-
-// All that the command should print for an ordinary plan, and its exit code.
-pub fn expected_report(request: Request) -> (Text, u8) {
-  found = request.verdict()
-  var text = "Dose: {decimal(share(found.taken, found.crown))}% of the live crown"
-    + " ({decimal(found.taken)} of {decimal(found.crown)})\n"
-  for name in request.names {
-    wood = request.model.wood_named(name)
-    if wood.is_gone {
-      text.add("  {name} was removed earlier, and adds nothing\n")
-    } else if wood.is_dead {
-      text.add("  {name} is dead wood, and adds nothing\n")
-    }
-  }
-
-  run = request.rules.run(request.season)
-  periods: List<(Text, Figures)> = [
-    ("season {request.season}", found.season),
-    ("run {run[run.size - 1]}-{request.season}", found.run),
-  ]
-  headings: List<Text> = ["", "Earlier", "With plan", "Allowed", "Crown", "Share", "Limit"]
-  rows = periods.map(((period, figures)) => row_for(period, figures))
-  text.add("\n{in_columns([headings] + rows)}\n")
-  for (period, figures) in periods {
-    if figures.excess == 0 { continue }
-    points = figures.share() - figures.limit
-    expect points > 0
-    text.add("Over the limit for {period} by {decimal(figures.excess)} of foliage")
-    text.add(" ({decimal(points)} percentage points).\n")
-  }
-
-  if found.taken == 0 { return (text + "FITS: the plan takes no live foliage.\n", 0) }
-  if found.fits() { return (text + "FITS: the plan is within both limits.\n", 0) }
-  (text + "REFUSED: the plan doesn't fit the limits.\n", 1)
-}
-
-fn row_for(period: Str, figures: Figures) -> List<Text> {
-  [
-    period,
-    decimal(figures.earlier),
-    decimal(figures.total),
-    decimal(figures.limit * figures.baseline / 10_000),
-    decimal(figures.baseline),
-    "{decimal(figures.share())}%",
-    "{decimal(figures.limit)}%",
-  ]
-}
-
-fn in_columns(rows: [List<Text>]) -> Text {
-  var text = ""
-  for row in rows {
-    for column, cell in row {
-      width = rows.map(other => other[column].size).max() else 0
-      text.add(if column == 0 { cell.pad_end(width) } else { cell.pad_start(width + 2) })
-    }
-
-    text.add("\n")
-  }
-
-  text
-}
-
 // A job to spread. Its limits are drawn from those that leave a schedule something to decide.
 pub data SpreadTrial {
   steps: List<Step>,
@@ -405,104 +106,6 @@ pub fn SpreadTrial.job(self) -> Job {
 
   names = @picks[@unnamed..].map(pick => model.pick(pick))
   Job { request: Request { model, names, season: model.season + @wait, rules }, spread: @spread }
-}
-
-// A request to spread the cuts over this many seasons.
-pub data Job { request: Request, spread: Int }
-
-// The season of each cut that has one.
-type Placed = Map<Text, Int>
-
-fn Job.seasons(self) -> List<Int> { List.filled_by(@spread, at => @request.season + at) }
-
-// With no season, it returns the cuts that still wait.
-fn Job.cuts_in(self, placed: Placed, season: Int?) -> List<Text> {
-  var cuts = List<Text>()
-  for name in @request.names {
-    if placed.get(name) == season { cuts.push_unique(name) }
-  }
-
-  cuts
-}
-
-// Judges these cuts as an ordinary plan for this season, and then records them.
-fn Job.prune(self, edit model: Model, season: Int, cuts: [Text]) -> Verdict {
-  found = @request.rules.judge(model, season, cuts)
-  removed = model.cut(cuts)
-  if removed > 0 {
-    model.past.push(PastCut { season, crown_before: found.crown, removed })
-  }
-
-  found
-}
-
-// The largest excess in the whole schedule, if this cut is added to this season.
-fn Job.excess_with(self, placed: Placed, name: Str, tried: Int) -> Int {
-  var schedule = copy placed, model = copy @request.model, largest = 0
-  schedule[name] = tried
-  for season in @seasons() {
-    found = @prune(edit model, season, @cuts_in(schedule, season))
-    if found.taken > 0 {
-      largest = max(largest, max(found.season.excess, found.run.excess))
-    }
-  }
-
-  largest
-}
-
-fn Job.next_placement(self, placed: Placed) -> (Text, Int)? {
-  for name in @cuts_in(placed, none) {
-    for season in @seasons() {
-      if @excess_with(placed, name, season) == 0 { return (name, season) }
-    }
-  }
-
-  none
-}
-
-fn Job.place_all(self) -> Placed {
-  var placed: Placed = Map()
-  while @next_placement(placed) is some((name, season)) { placed[name] = season }
-  placed
-}
-
-// All that the command should print for a job, and its exit code.
-pub fn expected_schedule(job: Job) -> (Text, u8) {
-  placed = job.place_all()
-  recorded = job.request.model
-  var text = "", model = copy recorded, listed = copy recorded
-  for season in job.seasons() {
-    if not placed.any((_, other) => other >= season) { break }
-    cuts = job.cuts_in(placed, season)
-    found = job.prune(edit model, season, cuts)
-    if cuts.is_empty() {
-      text.add("season {season}: no cuts\n")
-      continue
-    }
-
-    text.add("season {season}: {decimal(found.taken)} of {decimal(found.crown)}")
-    text.add(", season share {decimal(found.season.share())}%")
-    text.add(", run share {decimal(found.run.share())}%\n")
-    for name in cuts {
-      wood = recorded.wood_named(name)
-      text.add("  {name} {decimal(listed.cut([name]))}")
-      if wood.is_gone { text.add(" (removed earlier)") }
-      if wood.is_dead and not wood.is_gone { text.add(" (dead wood)") }
-      text.add("\n")
-    }
-  }
-
-  left_over = job.cuts_in(placed, none)
-  for name in left_over {
-    var pruned = copy model
-    tries = job.seasons().map(tried => (job.excess_with(placed, name, tried), tried))
-    (excess, season) = tries.sorted()[0]
-    text.add("left over: {name} {decimal(pruned.cut([name]))}")
-    text.add(", over by {decimal(excess)} at best (season {season})\n")
-  }
-
-  if left_over.is_empty() { return (text + "FITS: every cut has a season.\n", 0) }
-  (text + "REFUSED: some cuts are left over.\n", 1)
 }
 
 // These begin with one another, differ only in case, and have a * in every place.
@@ -665,48 +268,6 @@ test "the dose, the excess and the verdict match a simple model" (trial: Trial) 
   }
 
   expect assessment.fits() == expected.fits()
-}
-
-type Reading = story(Model) | wrong_line(Int) | nothing
-
-const line_breaks: List<Text> = ["\r", "\u{b}", "\u{c}", "\u{85}", "\u{2028}", "\u{2029}"]
-
-// Whether a line has something to see on both sides of a line break.
-fn looks_like_two(line: Str) -> Bool {
-  var parted = Text(line)
-  for line_break in line_breaks { parted = parted.replace(line_break, "\n") }
-  parted.split('\n').filter(part => not unicode.trim(part).is_empty()).size > 1
-}
-
-fn words_in(line: Str) -> List<Text> {
-  var words = List<Text>()
-  for word in line.split_in(ascii_set(" \t\r\u{c}")) {
-    if word == "#" or (words.is_empty() and word.starts_with("#")) { break }
-    if word != "" { words.push(word) }
-  }
-
-  words
-}
-
-fn read_by_model(text: Str) -> Reading {
-  var model: Model? = none, branch_indents = List<Int>()
-  for index, line in text.trim_prefix("\u{feff}").split('\n').list() {
-    if looks_like_two(line) { return :wrong_line(index + 1) }
-    words = words_in(line)
-    if words.is_empty() { continue }
-    if model is none and words[0] != "season" { return :wrong_line(index + 1) }
-    if words[0] == "branch" {
-      (margin, _) = line.cut_text("branch")
-      indent = margin.count(" ") + margin.count("\t")
-      branch_indents.push(indent)
-      if words.size < 5 and indent > branch_indents[0] { return :wrong_line(index + 1) }
-    }
-
-    model = (model else Model { season: 0 }).after(words)
-    if model is none { return :wrong_line(index + 1) }
-  }
-
-  if model is some(finished) { :story(finished) } else { :nothing }
 }
 
 // Checks that the reader refuses the same line as the model, or else finds the same tree and past.

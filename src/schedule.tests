@@ -1,5 +1,6 @@
 import ./amounts { max_foliage }
-import ./model { Job, SpreadTrial }
+import ./model { SpreadTrial }
+import ./model/spreading { Job }
 import ./record { SeasonIsPast }
 import ./record_file
 
