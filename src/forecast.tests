@@ -1,5 +1,5 @@
-import ./model { Trial }
 import ./record_file
+import ./trials/plans { Trial }
 
 const usual = Limits { per_season: 25, per_run: 40, run_length: 3 }
 

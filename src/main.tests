@@ -1,7 +1,10 @@
 // These tests run the real main on a simulated machine.
 import server/scenarios { CommandResult, run_command, start_command }
-import ./model { FaultyTrial, PatternTrial, SpreadTrial, Trial }
 import ./model/wording { expected_report, expected_schedule }
+import ./trials/faults { FaultyTrial }
+import ./trials/jobs { SpreadTrial }
+import ./trials/patterns { PatternTrial }
+import ./trials/plans { Trial }
 
 const oak: Str = embed "../examples/oak.txt"
 const usual = "--season 2027 --season-limit 25 --run-limit 40 --run-length 3"

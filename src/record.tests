@@ -1,4 +1,6 @@
 import ./amounts { Amount }
+import ./record_file
+import ./trials/plans { Trial }
 
 const usual = Limits { per_season: 25, per_run: 40, run_length: 3 }
 
@@ -121,4 +123,20 @@ test "the longest run and the last season don't overflow" {
   forever = Limits { ..usual, run_length: Int.max_value() }
   expect record.assess(plan(2026, "limb5"), forever).run.total == 27
   expect record.assess(plan(Int.max_value(), "limb5"), usual).run.total == 5
+}
+
+test "the dose, the excess and the verdict match a simple model" (trial: Trial) {
+  request = trial.request()
+  expected = request.verdict()
+  plan = Plan { season: request.season, cuts: request.names }
+  assessment = record_file.read(request.file()).assess(plan, request.limits())
+  expect assessment.crown.units == expected.crown
+  expect assessment.taken.units == expected.taken
+  for (check, figures) in [(assessment.season, expected.season), (assessment.run, expected.run)] {
+    expect check.total.units == figures.total
+    expect check.baseline.units == figures.baseline
+    expect check.excess.units == figures.excess
+  }
+
+  expect assessment.fits() == expected.fits()
 }

@@ -1,8 +1,8 @@
 import ./amounts { max_foliage }
-import ./model { SpreadTrial }
 import ./model/spreading { Job }
 import ./record { SeasonIsPast }
 import ./record_file
+import ./trials/jobs { SpreadTrial }
 
 const usual = Limits { per_season: 25, per_run: 40, run_length: 3 }
 
