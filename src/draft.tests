@@ -1,19 +1,10 @@
-import ./record { Limits }
 import ./record_file
-
-const forked = """
-  season 2026
-  branch main 64
-  branch rival 4
-  branch r1 17 on rival
-  branch r2 15 on rival
-  """
+import ./samples { forked, usual_limits }
 
 // Returns each cut's season, out of six, or - if it still waits.
 fn seasons_for(text: Str, names: [Text]) -> Text {
   record = record_file.read(text)
-  limits = Limits { per_season: 25, per_run: 40, run_length: 3 }
-  var draft = Draft.new(record.tree, Forecast.new(record, 2027, 6, limits), names)
+  var draft = Draft.new(record.tree, Forecast.new(record, 2027, 6, usual_limits), names)
   _ = draft.fill()
   draft.cuts
     .map(cut => if cut.season is some(season) { "{cut.name} {season}" } else { "{cut.name} -" })

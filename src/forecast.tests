@@ -1,12 +1,11 @@
 import ./record_file
+import ./samples { usual_limits }
 import ./trials/plans { Trial }
-
-const usual = Limits { per_season: 25, per_run: 40, run_length: 3 }
 
 // A crown of 70, after this much was cut in 2026.
 fn forecast_after(cut: Foliage) -> Forecast {
   record = record_file.read("season 2026\nbranch main 70\nbranch old {cut}\ncut old")
-  Forecast.new(record, 2027, 4, usual)
+  Forecast.new(record, 2027, 4, usual_limits)
 }
 
 // `lost` has all that the cuts take before each season, and then their total.

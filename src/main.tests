@@ -1,6 +1,7 @@
 // These tests run the real main on a simulated machine.
 import server/scenarios { CommandResult, run_command, start_command }
 import ./model/wording { expected_report, expected_schedule }
+import ./samples { forked }
 import ./trials/faults { FaultyTrial }
 import ./trials/jobs { SpreadTrial }
 import ./trials/patterns { PatternTrial }
@@ -300,15 +301,6 @@ test "a schedule that places every cut exits with 0, and lists each once" with s
       == CommandResult { exit_code: 0, stdout }
   })
 }
-
-const forked = """
-  season 2026
-  branch trunk 0
-  branch main 64 on trunk
-  branch rival 4 on trunk
-  branch r1 17 on rival
-  branch r2 15 on rival
-  """
 
 test "a limb is scheduled after its offshoot" with scenarios {
   with_tool(() => {

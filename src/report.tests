@@ -1,7 +1,7 @@
-import ./amounts { Percent }
 import ./record_file
+import ./samples { usual_limits }
 
-const oak = """
+const north_cut_in_2025 = """
   season 2025
   branch trunk 50
   branch north 30 on trunk
@@ -13,10 +13,9 @@ const oak = """
   dead stub
   """
 
-fn report_on(cuts: [Text], per_run: Int = 40) -> Text {
-  record = record_file.read(oak)
+fn report_on(cuts: [Text], limits: Limits = usual_limits) -> Text {
+  record = record_file.read(north_cut_in_2025)
   plan = Plan { season: 2027, cuts }
-  limits = Limits { per_season: 25, per_run: Percent(per_run), run_length: 3 }
   report(record.tree, plan, limits, record.assess(plan, limits))
 }
 
@@ -43,7 +42,7 @@ test "a refusal shows the excess over each limit" {
 }
 
 test "cuts that add nothing are named, and an old excess is still shown" {
-  expect report_on(["stub", "north"], per_run: 20) == """
+  expect report_on(["stub", "north"], Limits { ..usual_limits, per_run: 20 }) == """
     Dose: 0.00% of the live crown (0.00 of 70.00)
       stub is dead wood, and adds nothing
       north was removed earlier, and adds nothing

@@ -2,36 +2,27 @@ import ./amounts { max_foliage }
 import ./model/spreading { Job }
 import ./record { SeasonIsPast }
 import ./record_file
+import ./samples { forked, usual_limits }
 import ./trials/jobs { SpreadTrial }
 
-const usual = Limits { per_season: 25, per_run: 40, run_length: 3 }
-
-// A crown of 100 in 2026, of which 36 is on the limb named rival.
-fn forked() -> Record {
-  var record = Record.new(2026)
-  record.add_branch("main", 64)
-  record.add_branch("rival", 4)
-  record.add_branch("r1", 17, "rival")
-  record.add_branch("r2", 15, "rival")
-  record
-}
+fn forked_record() -> Record { record_file.read(forked) }
 
 fn plan_for(cuts: [Text], season: Season = 2027) -> Plan { Plan { season, cuts } }
 
 test "a cut adds only what those listed before it left" {
-  schedule = spread(forked(), plan_for(["rival", "r1", "r2"]), usual, 4)
+  schedule = spread(forked_record(), plan_for(["rival", "r1", "r2"]), usual_limits, 4)
   expect schedule.fits()
   expect schedule.seasons.map(listed => listed.cuts.map(cut => "{cut.name} {cut.adds}").join(", "))
     == ["r1 17.00", "rival 19.00, r2 0.00"]
 }
 
 test "a left-over limb carries what the schedule left on it" {
-  expect spread(forked(), plan_for(["rival", "r1"]), usual, 1).left_over
+  expect spread(forked_record(), plan_for(["rival", "r1"]), usual_limits, 1).left_over
     == [LeftOver { name: "rival", foliage: 19, excess: 11, best_season: 2027 }]
 }
 
 test "no season is listed if none has a cut, and a tie goes to the earliest" {
-  expect spread(forked(), plan_for(["rival"]), usual, 50) == Schedule {
+  expect spread(forked_record(), plan_for(["rival"]), usual_limits, 50) == Schedule {
     seasons: [],
     left_over: [LeftOver { name: "rival", foliage: 36, excess: 11, best_season: 2027 }],
   }
@@ -39,35 +30,37 @@ test "no season is listed if none has a cut, and a tie goes to the earliest" {
 
 test "a limit of 0 leaves every live cut over, and one of 100 leaves none" {
   plan = plan_for(["r1", "rival", "main"])
-  expect spread(forked(), plan, Limits { ..usual, per_run: 0 }, 3).left_over.size == 3
+  expect spread(forked_record(), plan, Limits { ..usual_limits, per_run: 0 }, 3).left_over.size == 3
 
-  felled = spread(forked(), plan, Limits { per_season: 100, per_run: 100, run_length: 1 }, 3)
+  felled = spread(forked_record(), plan, Limits { per_season: 100, per_run: 100, run_length: 1 }, 3)
   expect felled.fits() and felled.seasons.map(listed => listed.assessment.dose) == [100]
 }
 
 test "wrong input gets no schedule" {
-  expect spread(forked(), plan_for([]), usual, 3) fails SpreadError.no_cuts
-  expect spread(forked(), plan_for(["r1", "r3"]), usual, 3) fails TreeError.unknown_branch("r3")
-  expect spread(forked(), plan_for(["r1"], 2025), usual, 3) fails SeasonIsPast { .. }
+  record = forked_record()
+  misspelled = plan_for(["r1", "r3"])
+  expect spread(record, plan_for([]), usual_limits, 3) fails SpreadError.no_cuts
+  expect spread(record, misspelled, usual_limits, 3) fails TreeError.unknown_branch("r3")
+  expect spread(record, plan_for(["r1"], 2025), usual_limits, 3) fails SeasonIsPast { .. }
 }
 
 test "the longest run and the last season don't overflow" {
   last = Int.max_value()
   plan = plan_for(["r1", "r2", "main"], last - 1)
-  schedule = spread(forked(), plan, Limits { ..usual, run_length: last }, 2)
+  schedule = spread(forked_record(), plan, Limits { ..usual_limits, run_length: last }, 2)
   expect schedule.seasons.map(listed => listed.season) == [last - 1, last]
-  expect spread(forked(), plan, usual, 3) fails SpreadError.too_late
+  expect spread(forked_record(), plan, usual_limits, 3) fails SpreadError.too_late
 }
 
 test "the largest crown can be spread, unless a run's cuts make it too much to count" {
-  var record = forked()
+  var record = forked_record()
   record.set_foliage("main", max_foliage - 36)
   record.cut(["r1"])
-  expect spread(record, plan_for(["main", "r2"]), usual, 50).left_over.map(cut => cut.name)
+  expect spread(record, plan_for(["main", "r2"]), usual_limits, 50).left_over.map(cut => cut.name)
     == ["main"]
 
   record.set_foliage("r2", 16)
-  expect spread(record, plan_for(["r2"]), usual, 50) fails TreeError.too_much_foliage
+  expect spread(record, plan_for(["r2"]), usual_limits, 50) fails TreeError.too_much_foliage
 }
 
 fn schedule_of(job: Job, names: [Text]) -> Schedule {

@@ -2,7 +2,7 @@
 
 // trunk 0 ─┬─ north 30 ── tip 10 ── twig 2.5
 //          └─ south 57.5
-fn oak() -> Tree {
+fn small_tree() -> Tree {
   var tree = Tree.new()
   tree.add_branch("trunk", 0)
   tree.add_branch("north", 30, "trunk")

@@ -6,7 +6,7 @@ import dose {
 
 const limits = Limits { per_season: 25, per_run: 35, run_length: 3 }
 
-const oak = """
+const pruned_last_year = """
   season 2026
   branch trunk 50
   branch north 25 on trunk
@@ -34,13 +34,13 @@ test "a caller can keep a record, assess a plan and word the report" {
   assessment: Assessment = record.assess(plan, limits)
   run: LimitCheck = assessment.run
   expect not assessment.fits() and run.excess == 5 and run.excess_share() == 5
-  expect dose.read_record(oak).assess(plan, limits) == assessment
+  expect dose.read_record(pruned_last_year).assess(plan, limits) == assessment
   expect dose.report(record.tree, plan, limits, assessment)
     .ends_with("REFUSED: the plan doesn't fit the limits.\n")
 }
 
 test "a caller can spread a job over several seasons" {
-  record = dose.read_record(oak)
+  record = dose.read_record(pruned_last_year)
   plan = Plan { season: 2027, cuts: ["trunk", "south", "stub"] }
   schedule: Schedule = dose.spread(record, plan, limits, 5)
   [first, second, third] = schedule.seasons else panic("expected three seasons")
@@ -55,7 +55,7 @@ test "a caller can spread a job over several seasons" {
 }
 
 test "a caller can turn words into the names for a plan" {
-  record = dose.read_record(oak)
+  record = dose.read_record(pruned_last_year)
   cuts = dose.expand(record, ["s*", "north"])
   expect cuts == ["south", "stub", "north"]
   expect record.assess(Plan { season: 2027, cuts }, limits).taken == 15
@@ -87,7 +87,7 @@ test "a report shows no control character from a name either" {
 }
 
 test "a caller can tell the failures apart" {
-  record = dose.read_record(oak)
+  record = dose.read_record(pruned_last_year)
   expect record.assess(
     Plan { season: 2027, cuts: ["nroth"] },
     limits,

@@ -1,5 +1,5 @@
 test "a cut takes everything that grows from the branch, and nothing else" {
-  tree = oak()
+  tree = small_tree()
   expect tree.live_crown == 100
   expect tree.foliage_taken_by([]) == 0
   expect tree.foliage_taken_by(["twig"]) == 2.5
@@ -9,14 +9,14 @@ test "a cut takes everything that grows from the branch, and nothing else" {
 }
 
 test "foliage is counted once, in whatever order the cuts come" {
-  tree = oak()
+  tree = small_tree()
   expect tree.foliage_taken_by(["north", "twig"]) == 42.5
   expect tree.foliage_taken_by(["twig", "north"]) == 42.5
   expect tree.foliage_taken_by(["north", "north"]) == 42.5
 }
 
 test "a tree can have several stems" {
-  var tree = oak()
+  var tree = small_tree()
   tree.add_branch("sucker", 5)
   expect tree.live_crown == 105
   expect tree.foliage_taken_by(["trunk"]) == 100
