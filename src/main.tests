@@ -8,7 +8,17 @@ import ./trials/patterns { PatternTrial }
 import ./trials/plans { Trial }
 
 const oak: Str = embed "../examples/oak.txt"
-const usual = "--season 2027 --season-limit 25 --run-limit 40 --run-length 3"
+const usual = options()
+
+// The options that every command needs. They are text, so that a test can give a wrong one.
+fn options(
+  season: Str = "2027",
+  season_limit: Str = "25",
+  run_limit: Str = "40",
+  run_length: Str = "3",
+) -> Text {
+  "--season {season} --season-limit {season_limit} --run-limit {run_limit} --run-length {run_length}"
+}
 
 fn with_tool(scene: fn()) {
   scenarios.run(main, autostart: false, files: [("oak", oak)], scene)
@@ -188,8 +198,8 @@ test "a name may begin with # or -, and a run starts no earlier than season 0" w
       FITS: the plan is within both limits.
 
       """
-    limits = "--season 1 --season-limit 12.5 --run-limit 40 --run-length 5"
-    expect run_command("- '#12' {limits} -- -low", input: record)
+    given = options(season: "1", season_limit: "12.5", run_length: "5")
+    expect run_command("- '#12' {given} -- -low", input: record)
       == CommandResult { exit_code: 0, stdout }
   })
 }
@@ -207,7 +217,7 @@ test "wrong input exits with 2, and gives no dose" with scenarios {
   with_tool(() => {
     expect run_command("elm {usual}") == wrong_input("\"elm\": no such file or folder")
     expect run_command("oak west nroth {usual}") == wrong_input("there is no branch named 'nroth'")
-    expect run_command("oak west {usual.replace("2027", "2025")}")
+    expect run_command("oak west {options(season: "2025")}")
       == wrong_input("season 2025 is before season 2026, which is already recorded")
     expect run_command("- {usual}", input: "season 1\ncut \u{1b}x")
       == wrong_input(`line 2: there is no branch named '\x1bx'`)
@@ -239,11 +249,15 @@ test "a misspelled cut in any plan exits with 2, and gives no dose" (trial: Tria
 }
 
 test "a limit that's missing or out of range is refused" with scenarios {
+  (option, wrong) = each(
+    ("--season-limit", options(season_limit: "100.01")),
+    ("--run-limit", options(run_limit: "-1")),
+    ("--run-length", options(run_length: "0")),
+    ("--run-limit", Text("--season 2027 --season-limit 25 --run-length 3")),
+  )
   with_tool(() => {
-    for (good, bad) in [("25", "100.01"), ("40", "-1"), ("h 3", "h 0"), ("--run-limit 40 ", "")] {
-      result = run_command("oak west {usual.replace(good, bad)}")
-      expect result.exit_code == 2 and result.stdout == ""
-    }
+    result = run_command("oak west {wrong}")
+    expect result.exit_code == 2 and result.stdout == "" and result.stderr.contains(option)
   })
 }
 
@@ -297,7 +311,8 @@ test "a schedule that places every cut exits with 0, and lists each once" with s
       FITS: every cut has a season.
 
       """
-    expect run_command("oak south west stub north east west {usual.replace("25", "30")} --spread 5")
+    cuts = "south west stub north east west"
+    expect run_command("oak {cuts} {options(season_limit: "30")} --spread 5")
       == CommandResult { exit_code: 0, stdout }
   })
 }
@@ -406,9 +421,9 @@ test "wrong input exits with 2, and gives no schedule" with scenarios {
       == wrong_input("there are no cuts to spread: name at least one branch")
     expect run_command("oak north {usual} --spread 3 --spread 3")
       == wrong_input("--spread was given twice (see --help)")
-    expect run_command("oak north {usual.replace("2027", "2025")} --spread 3")
+    expect run_command("oak north {options(season: "2025")} --spread 3")
       == wrong_input("season 2025 is before season 2026, which is already recorded")
-    expect run_command("oak north {usual.replace("2027", "9223372036854775807")} --spread 2")
+    expect run_command("oak north {options(season: "9223372036854775807")} --spread 2")
       == wrong_input("the cuts can't be spread past season 9223372036854775807")
   })
 }
@@ -425,8 +440,6 @@ test "--spread takes a whole number from 1 to 50" with scenarios {
     }
   })
 }
-
-const this_year = "--season 2026 --season-limit 25 --run-limit 40 --run-length 3"
 
 const sprouting = """
   season 2026
@@ -455,7 +468,7 @@ test "a pattern covers the branches whose names begin with it, even dead ones" w
       FITS: the plan is within both limits.
 
       """
-    expect run_command("- sprout-* {this_year}", input: sprouting)
+    expect run_command("- sprout-* {options(season: "2026")}", input: sprouting)
       == CommandResult { exit_code: 0, stdout }
   })
 }
@@ -473,10 +486,9 @@ test "patterns can be mixed with names and with each other" with scenarios {
       REFUSED: the plan doesn't fit the limits.
 
       """
-    expect run_command(
-      "- Sp* sprouted sprout-1* --season 2026 --season-limit 20 --run-limit 40 --run-length 3",
-      input: sprouting,
-    ) == CommandResult { exit_code: 1, stdout }
+    given = options(season: "2026", season_limit: "20")
+    expect run_command("- Sp* sprouted sprout-1* {given}", input: sprouting)
+      == CommandResult { exit_code: 1, stdout }
   })
 }
 
@@ -492,10 +504,9 @@ test "each of a pattern's branches gets a season of its own" with scenarios {
       FITS: every cut has a season.
 
       """
-    expect run_command(
-      "- sprout-1 sprout-* --season 2026 --season-limit 10 --run-limit 40 --run-length 3 --spread 3",
-      input: sprouting,
-    ) == CommandResult { exit_code: 0, stdout }
+    given = options(season: "2026", season_limit: "10")
+    expect run_command("- sprout-1 sprout-* {given} --spread 3", input: sprouting)
+      == CommandResult { exit_code: 0, stdout }
   })
 }
 
@@ -539,7 +550,7 @@ test "a branch whose name ends in * is cut alone" with scenarios {
       FITS: the plan is within both limits.
 
       """
-    expect run_command("- tag* {this_year}", input: tagged)
+    expect run_command("- tag* {options(season: "2026")}", input: tagged)
       == CommandResult { exit_code: 0, stdout }
   })
 }
@@ -556,7 +567,7 @@ test "only a word's last * makes it a pattern" with scenarios {
       FITS: the plan is within both limits.
 
       """
-    expect run_command("- tag** {this_year}", input: tagged)
+    expect run_command("- tag** {options(season: "2026")}", input: tagged)
       == CommandResult { exit_code: 0, stdout }
   })
 }
@@ -576,14 +587,14 @@ test "last year's pattern counts toward the run, and leaves this year's sprouts"
       REFUSED: the plan doesn't fit the limits.
 
       """
-    expect run_command("- sprout-* {usual.replace("40", "25")}", input: record)
+    expect run_command("- sprout-* {options(run_limit: "25")}", input: record)
       == CommandResult { exit_code: 1, stdout }
   })
 }
 
 test "a dead line takes no pattern" with scenarios {
   with_tool(() => {
-    expect run_command("- limb {this_year}", input: sprouting + "dead sprout-*\n")
+    expect run_command("- limb {options(season: "2026")}", input: sprouting + "dead sprout-*\n")
       == wrong_input("line 11: there is no branch named 'sprout-*'")
   })
 }
@@ -660,14 +671,14 @@ test "patterns get the same answer as the names that the model types for them" (
     with scenarios {
   (written, typed) = trial.wordings()
   with_tool(() => {
-    for options in [usual, "{usual} --spread 3"] {
+    for given in [usual, "{usual} --spread 3"] {
       expected = if trial.spent_pattern() is some(word) {
         wrong_input("the pattern '{word}' matches nothing still on the tree")
       } else {
-        run_command("- {options} {typed.cuts}", input: typed.file)
+        run_command("- {given} {typed.cuts}", input: typed.file)
       }
 
-      expect run_command("- {options} {written.cuts}", input: written.file) == expected
+      expect run_command("- {given} {written.cuts}", input: written.file) == expected
     }
   })
 }
@@ -703,7 +714,7 @@ test "foliage that may have a point between its thousands exits with 2" with sce
 
 test "a limit may still end in extra zeros" with scenarios {
   with_tool(() => {
-    padded = usual.replace("25", "25.000").replace("40", "40.0000")
+    padded = options(season_limit: "25.000", run_limit: "40.0000")
     expect run_command("oak north {padded}") == run_command("oak north {usual}")
   })
 }
