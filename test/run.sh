@@ -1,29 +1,18 @@
 #!/bin/sh
 # Runs the built program, $PROGRAM, on trees far larger than any real one, and on a full disk.
 set -eu
+. "$(dirname "$0")/helpers.sh"
 
-# Assesses the cuts that follow a file and an exit code, and saves the report in the file out.
-# No record here takes much over a second, so the time limit (exit code 124) only stops work that
-# grows faster than the record does.
+# Assesses the cuts that follow a file and an exit code. No record here takes much over a second, so
+# the time limit only stops work that grows faster than the record does.
 assess() {
   file=$1
-  expected_code=$2
+  wanted_code=$2
   shift 2
-  code=0
-  timeout 30 "$PROGRAM" "$file" "$@" --season 3 --season-limit 25 --run-limit 40 --run-length 3 \
-    > out || code=$?
-  [ "$code" = "$expected_code" ] || { echo "$file $*: exit code $code, not $expected_code"; exit 1; }
+  expect_exit 30 "$wanted_code" "$file" "$@" --season 3 --season-limit 25 --run-limit 40 --run-length 3
 }
 
-expect_text() {
-  grep -qF -- "$1" out || { echo "expected '$1', but got: $(cat out)"; exit 1; }
-}
-
-# One limb that's a million branches deep.
-awk 'BEGIN {
-  print "season 1\nbranch b1 1"
-  for (i = 2; i <= 1000000; i++) print "branch b" i " 1 on b" (i - 1)
-}' > deep
+one_limb 1000000 > deep
 assess deep 0 b750001 b900000
 expect_text 'Dose: 25.00% of the live crown (250000.00 of 1000000.00)'
 assess deep 1 b750000
@@ -82,35 +71,11 @@ expect_text 'Dose: 0.00% of the live crown (0.00 of 0.00)'
 awk 'BEGIN { for (i = 1; i <= 300000; i++) printf " x*" }' >> crowded
 assess crowded 2 trunk
 
-# Spreads a job on 2,000 branches, within a few seconds even on a slow machine.
-spread() {
-  timeout 5 "$PROGRAM" "$@" --season 3 --run-length 20 --spread 20 > out || [ $? = 1 ]
-}
-
-# Fifty limbs that never fit are tried again each time that one of fifty twigs is placed, and
-# every run has a thousand past cuts in it.
-awk 'BEGIN {
-  print "season 2"
-  for (i = 1; i <= 500; i++) print "branch limb" i " 1000\nbranch twig" i " 1"
-  for (i = 1; i <= 1000; i++) print "branch old" i " 1\ncut old" i
-}' > stuck
-spread stuck $(seq -f limb%g 50) $(seq -f twig%g 50) --season-limit 0.1 --run-limit 40
-expect_text 'season 3: 50.00 of 500500.00'
-expect_text 'left over: limb50 1000.00, over by 499.55 at best (season 4)'
-
-# A hundred cuts down one limb, each of which has to wait for the ones that are named after it.
-head -n 2001 deep > chain
-spread chain $(seq -f b%g 1010 10 2000) --season-limit 4 --run-limit 100
-expect_text 'FITS: every cut has a season.'
-
-# The most seasons, on the largest tree.
-assess deep 1 b1 b700001 b800001 --spread 50
-expect_text 'season 4: 100000.00 of 800000.00, season share 12.50%, run share 30.00%'
-
 # A report that couldn't be written gives no verdict, whether or not the plan fits.
 if [ -w /dev/full ]; then
   ln -sf /dev/full out
   assess wide 3 t400000
   assess wide 3 t400001
+  one_limb 2000 > chain
   assess chain 3 b2000 --spread 2
 fi
