@@ -69,7 +69,7 @@ pub fn check_limit(
 // The most that a limit allows to be taken from this crown.
 pub fn largest_total(baseline: Foliage, limit: Limit) -> Foliage {
   // Totals are whole hundredths, so rounding this down doesn't change which of them are within it.
-  baseline.mul_div(limit.units, 10_000, :floor) else never
+  Amount.units(baseline.units * limit.units / 10_000)
 }
 
 // Compares a share with a limit exactly. Both amounts are in hundredths.
