@@ -41,14 +41,13 @@ None.
 - Seasons are whole numbers from 0 and never go backward, in the record or from it to the plan. A
   season with nothing recorded still counts toward a run's length.
 - Past cuts are taken as fact, even if they broke a limit.
-- Proposing a dead or removed branch is allowed, and the report says that it adds nothing. Giving
-  one foliage or an offshoot is an error, and so is marking a removed branch dead.
+- Giving foliage or an offshoot to a dead or removed branch is an error, and so is marking a removed
+  branch dead.
 - A name is case-sensitive, and is never reused, even after its branch is removed. A parent has to
   be listed before its offshoots.
 - A form feed or a stray carriage return before a line's first word doesn't count as indentation.
 - A dead branch that two of a plan's words cover is mentioned twice, as if it had been typed twice.
-- A partial cut is modeled by listing the part that would go as an offshoot. A lower `foliage`
-  estimate shrinks the crown, and doesn't count as pruning.
+- A partial cut is modeled by listing the part that would go as an offshoot.
 - The live crown, with a run's earlier cuts put back, can be at most 1,000,000,000,000 units.
 - `--spread` needs at least one cut, and so does the library's `spread`. Its last season has to be one
   that `--season` would accept, so at most 9,223,372,036,854,775,807.

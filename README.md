@@ -1,11 +1,36 @@
 # dose
 
-A library and a small command that work out a pruning plan's *dose*: the share of a tree's live
-crown that the cuts would take. They check it against your limits for one season and for a run of
-seasons, and can spread a job that's too big over several seasons.
+Before you prune a tree, you want to know the *dose*: the share of its live crown, or living foliage,
+that your cuts would take. This library and small command work that out from your own record of the
+tree. They check it against your limits for one season and for a run of seasons, and can spread a job
+that's too big over several seasons.
 
-Build it with `stet build -o tmp/dose`. Then name the tree's record, the branches that you propose
-to cut, and your limits:
+## A first example
+Build the command with `stet build -o tmp/dose`. It reads a *record*, which is a text file of a tree's
+branches, the foliage on each, and what has been cut so far. This one comes with the project:
+
+    $ cat examples/oak.txt
+    # The oak by the gate. Foliage is in square meters of leaf.
+    season 2025
+    branch trunk 0
+      branch leader 40 on trunk
+      branch north 12 on trunk
+        branch north-tip 6 on north
+      branch south 20 on trunk
+        branch south-low 14 on south
+      branch east 8 on trunk
+    cut south-low east   # clearance over the road
+
+    season 2026
+    foliage leader 46   # regrowth
+    branch sprout 3 on south
+    branch west 9 on trunk
+    branch stub 0 on trunk
+    dead stub
+    cut north-tip
+
+Say that in 2027 you want to cut the branches `north` and `sprout`. You allow yourself 25% of the
+crown in one season, and 40% over a run of three. Give the command the record, the cuts and the limits:
 
     $ tmp/dose examples/oak.txt north sprout --season 2027 --season-limit 25 --run-limit 40 --run-length 3
     Dose: 16.67% of the live crown (15.00 of 90.00)
@@ -17,16 +42,57 @@ to cut, and your limits:
     Over the limit for run 2025-2027 by 3.00 of foliage (3.00 percentage points).
     REFUSED: the plan doesn't fit the limits.
 
-It exits with 0 if the plan fits, 1 if it's refused, 2 if the input is wrong, and 3 if the report
-couldn't be written. It never changes the record: once you've made the cuts, add them yourself.
+The two cuts take 15 of the 90 that the tree carries today. That's mild by itself, but 28 went in 2025
+and 2026, so the plan is refused. The table has a row for each limit, and these columns:
 
-Quote a name that begins with `#`, as in `'#12'`, or your shell may drop it, and the rest of the
-line, before the command sees them. Put a name that begins with `-` last, after `--`.
+| Column | Meaning |
+|-|-|
+| Earlier | The live foliage that the record's cuts have already taken in that season or run. |
+| With plan | That, and what your plan would take. This total is what the limit applies to. |
+| Allowed | The largest total that's within the limit. |
+| Crown | The live crown that the total is measured against. |
+| Share | The total as a percentage of that crown, rounded up. |
+| Limit | The limit that you gave. |
+
+Crown differs between the rows because each total is measured against the crown before its own cuts.
+Nothing has been cut in 2027, so the season's is today's 90. The run's is the 100 that stood before the
+cuts of 2025. [How a plan is judged](#how-a-plan-is-judged) has the whole rule.
+
+You may propose a dead or removed branch, and the report then says that it adds nothing.
+
+The command exits with 0 if the plan fits, 1 if it's refused, 2 if the input is wrong, and 3 if the
+report couldn't be written. It never changes the record, so once you've made the cuts, add them yourself.
+
+## Warnings
+A misspelled branch or a malformed line is an error. But a slip that leaves valid input can't be
+caught, and may let too much pruning through.
+
+- **The shell can change your cuts.** Quote a name that begins with `#`, as in `'#12'`, or your shell
+  may drop it and the rest of the line. Quote a pattern such as `'s*'`, or it may be swapped for the
+  names of files. An ordinary report doesn't list the live branches that it counted, so only its total
+  would show the slip. Put a name that begins with `-` last, after `--`.
+- **A `--season` that's too late forgets past pruning.** A slip such as `20277` leaves every earlier cut
+  out of the run.
+- **A forgotten N after `--spread` can swallow a numbered branch.** If your branches are named `3` and
+  `7`, then `--spread 3 7` spreads only branch 7, over three seasons, and may still say that every cut
+  has a season.
+- **Two trees in one record are judged as one.** The second is taken for another stem, and its foliage
+  makes the first one's dose look smaller. Keep a record for each tree.
+- **A `cut` line that names a removed branch passes silently.** If you copy an old line and forget to
+  change the name, the new cut isn't counted.
+- **Only a `cut` line counts as pruning.** A lower `foliage` estimate just shrinks the crown.
+- **The record is taken at its word.** Nothing can catch a wrong number, another branch's name, a
+  pattern that covers more or fewer branches than you meant, a missing line, a file that's cut short, an
+  event that's typed inside a comment, a forgotten parent on an unindented line, or look-alike letters
+  from different alphabets, such as a Cyrillic `а` for a Latin `a`.
+
+One surprise errs on the safe side. **A run's share can pass 100%,** since a tree that grows fast is held
+to the crown that it had at the run's earlier cuts. If you coppice a crown of 50 one year, and its
+regrowth of 60 the next, the run's share is 220%, which no limit allows.
 
 ## The record
-A text file tells the tree's story in order, one event to a line, as
-[examples/oak.txt](examples/oak.txt) does. Begin with a season, and the tree as it stood before the
-earliest pruning that you want counted.
+A record tells the tree's story in order, one event to a line. Begin with a season, and the tree as it
+stood before the earliest pruning that you want counted.
 
 | Line | Meaning |
 |-|-|
@@ -59,8 +125,8 @@ comes before that last `*`, in the order that the record lists them. So `sprout-
 `sprout-2` and so on, and `*` alone is the whole tree. Case matters, and a `*` anywhere else is an
 ordinary character.
 
-**Quote a pattern on the command line,** or your shell may swap it for the names of files. Here,
-`'s*'` stands for `south sprout stub`, and the report reads as if you had typed those:
+Quote a pattern on the command line. Here, `'s*'` stands for `south sprout stub`, and the report reads
+as if you had typed those:
 
     $ tmp/dose examples/oak.txt 's*' --season 2027 --season-limit 30 --run-limit 60 --run-length 3
     Dose: 25.56% of the live crown (23.00 of 90.00)
@@ -136,14 +202,14 @@ any scope that you like. [dose.stet](dose.stet) lists what it offers. It uses no
 import arbor/dose { Limits, Plan, Record }
 
 test "a second year's pruning" {
-  var oak = Record.new(2026)
-  oak.add_branch("trunk", 60)
-  oak.add_branch("north", 25, "trunk")
-  oak.add_branch("south", 15, "trunk")
-  oak.cut(["north"])
+  var maple = Record.new(2026)
+  maple.add_branch("trunk", 60)
+  maple.add_branch("north", 25, "trunk")
+  maple.add_branch("south", 15, "trunk")
+  maple.cut(["north"])
 
   limits = Limits { per_season: 25, per_run: 35, run_length: 3 }
-  assessment = oak.assess(Plan { season: 2027, cuts: ["south"] }, limits)
+  assessment = maple.assess(Plan { season: 2027, cuts: ["south"] }, limits)
   expect assessment.dose == 20 and not assessment.fits() and assessment.run.excess == 5
 }
 ```
@@ -159,89 +225,37 @@ matches no branch, so that `assess`, `spread` or `cut` then fails with `unknown_
 with `spent_pattern` if a pattern matches only removed branches.
 
 ## What's proved, and what's tested
-The proofs are about the answers that you get. They don't rule out a crash or a long wait. Arithmetic
-and indexes that aren't proved safe are checked as the program runs, and stop it if they go wrong.
+A proof covers every input, but only the answers that you get. It doesn't rule out a crash or a long
+wait. `stet prove --list-claims` gives each claim in full. These things are proved:
 
-Proved of a Record and its tree:
+- A plan costs exactly the live foliage on the named branches and on all that grows from them, counted
+  once. Dead wood and removed branches add nothing, and never come back to life.
+- Each of a Record's methods makes just the change that was asked for, or refuses and changes nothing.
+  A cut adds to the history exactly what the crown lost, and nothing else changes the history.
+- The dose, the totals, the excess and the verdict follow "How a plan is judged". A plan that fits takes
+  no more of today's crown than either limit, regrowth never excuses an earlier cut in the run, and a
+  refused plan has an excess above 0. A plan gets no verdict exactly when it names an unknown branch,
+  its season is past, or the foliage is too much to count.
+- A pattern among the proposed cuts stands for exactly the branches described above. One that matches
+  nothing still on the tree is an error, and a misspelled name is never dropped.
+- A schedule lists each named cut exactly once, and no other, in at most N seasons or as left over.
+  There's always a schedule, unless the plan is wrong or the foliage is too much to count.
+- Once it has read its options, the command judges the record that it read, with your cuts and limits.
+  The verdict that it prints and its exit code follow from that, unless the write fails. If the record
+  or a pattern is refused, or the plan gets no verdict or schedule, it prints no report and exits with 2.
 
-- A plan costs exactly the foliage on the named branches and on all that grows from them. Adding a
-  cut never lowers the cost, and adding one inside a limb that's already going doesn't raise it.
-- A cut leaves its limbs removed. A death leaves its limb dead, apart from what was already removed.
-  A new branch or a new estimate is stored as given. None of these touches another branch.
-- Dead wood and removed branches carry no foliage, have no live offshoots and never come back to life.
-- A change is refused exactly when it names an unknown branch, reuses a name, grows something on dead
-  or removed wood, marks a removed branch dead, makes the crown too large to count, or goes back to
-  an earlier season. A refused change leaves the Record as it was.
-- Only `begin_season` changes the season, and it changes nothing else.
-- A recorded cut adds to the history exactly what the crown lost, and nothing else changes the history.
-- The dose, the totals, the excess foliage and the verdict follow "How a plan is judged".
-- Whatever the history, a plan that fits takes no more of today's crown than either limit, and the
-  share for its season or its run is never below its dose.
-- Regrowth never excuses an earlier cut in the run. If a plan takes live foliage and fits, then that
-  cut, the later ones and the plan are together within the run's limit, measured against the crown
-  just before that cut. The same goes for the season and its limit.
-- A refused plan has an excess above 0, both in foliage and in percentage points.
-- A plan gets no verdict exactly when it names an unknown branch, its season is past, or the foliage
-  is too much to count.
+That each season of a schedule fits as an ordinary plan is checked on every call. If one didn't, the
+call would panic and give no schedule.
 
-Proved of the patterns among the proposed cuts, and of `dose.expand`:
+These things are only tested:
 
-- Each pattern is replaced by exactly the names that "Naming a family of branches" describes, in the
-  record's order. So they cost the same as if they had been typed.
-- A list of words that are all names of branches stays as it is.
-- A word that matches no branch is never dropped, so it's an error. No other word gives an unknown
-  name.
-- Each pattern stands for at least one branch that's still on the tree, or there's an error. `expand`
-  itself fails exactly when a pattern matches only removed branches.
+- Reading the command line and the record is tested, and that includes the patterns in `cut` lines. So
+  it isn't proved that an invalid line is an error and never a smaller dose.
+- The season that each cut gets is tested, as are all of a schedule's figures. So are the rules that a
+  cut is left over only if no season has room for it, and that naming more cuts at the end moves none.
+- The wording of errors is tested, as are a report's first lines and table, and a schedule's lines
+  before its verdict. So are the functions in dose.stet, which only pass on their arguments.
 
-Patterns in the record's `cut` lines are looked up a quicker way, which is only tested.
-
-Proved of a schedule:
-
-- Each cut that's named appears exactly once, in a season or as left over, and no other cut does.
-- Its seasons run on from the plan's own, and there are at most N.
-- A left-over cut shows an "over by" above 0, and one of the N seasons. That they're the right figure
-  and the right season is only tested.
-- There's no schedule if no cut is named, a branch is unknown, the season is past, or the last season
-  is too late to count. The only other failure is foliage that's too much to count.
-
-Checked on every call: each season's cuts are assessed as an ordinary plan, and then recorded on a
-copy of the record. If one season didn't fit, the call would panic and give no schedule.
-
-Only tested: that each cut gets the season described above, that a cut is left over only if no
-season has room for it, that naming more cuts at the end moves none, and the figures beside each
-season and each cut.
-
-Proved of the command, once its options have been read:
-
-- It assesses the record that it read, with your season and limits, and the cuts that your names and
-  patterns stand for. With `--spread N`, it spreads those cuts over N seasons instead.
-- An ordinary report ends with the excess over each limit that's broken, and then the verdict. A
-  schedule's ends with FITS if no cut is left over, and otherwise with REFUSED.
-- It prints that report and exits with 0 for FITS or 1 for REFUSED, unless the write fails.
-- If the record couldn't be read, a pattern is refused, or the plan gets no verdict or schedule, it
-  prints no report and exits with 2.
-
-Only tested: reading the record and the command line, the report's first lines and its table, a
-schedule's lines before the verdict, the wording of errors, and that `dose.expand`, `dose.spread` and
-the two report functions hand your arguments unchanged to the proved code. So it's tested, and not
-proved, that an invalid line in the record is an error and never a smaller dose. The tests use a
-separate model, which has a reader of its own:
-
-- On generated histories, the command's whole report or schedule, and its exit code, have to match
-  the model's.
-- A record and a plan with patterns have to get the same answer as with the model's names typed out.
-- A wrong line that's put anywhere in such a history has to be refused, by its number.
-- So does a parent that's left off any indented offshoot.
-- A damaged record has to be refused at the same line as by the model, or give the same tree and
-  past cuts. The same goes for odd indentation, spellings of a figure and characters in a name.
-
-Scripts run the built command on trees of a million branches, on long records and large jobs
-against a time limit, and on a full disk. Another adds the library to a new project, and runs the
-library's example above.
-
-A slip that leaves a valid record can't be caught. That includes a wrong number, another branch's
-name, a pattern that covers more or fewer branches than you meant, a missing line, a file that's cut
-short, an event that's typed inside a comment, a forgotten parent on an unindented line, and
-look-alike letters from different alphabets, such as a Cyrillic `а` for a Latin `a`. Nor can a
-`--season` that's too late, which leaves past cuts out of the run.
+Besides examples, the tests compare the program with a separate slow model, on generated histories and
+damaged records. Scripts run the built command on trees of a million branches, against time limits and
+on a full disk. `stet prove` checks the proofs, and `stet test --scripts` runs all the tests.
