@@ -116,8 +116,9 @@ fn Draft.best_try(self, cut: Size, losses: Losses) -> Try {
   best
 }
 
-// What a draft's cuts take as the seasons pass. The tree is measured once for a whole search, so
-// that no try has to walk it. There's a stage before each season, and one after the last.
+// What a draft's cuts take as the seasons pass. It's measured once for a whole search, so that no
+// try has to walk the tree. There's a stage before each season, and one after the last. Each has
+// what's gone by then, and what the limb of each of the draft's cuts still carries.
 type Losses { stages: List<Remains> }
 
 fn Draft.losses(self) -> Losses {

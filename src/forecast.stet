@@ -23,8 +23,8 @@ pub fn Forecast.new(record: Record, first: Season, count: Size, limits: Limits) 
 pub fn Forecast.season_count(self) -> Size { @unpruned.size }
 
 // The largest excess, over both limits and all the seasons. `lost_before(season)` is all the live
-// foliage that the cuts take before that season. Seasons count from 0, and one more than the last
-// stands for the end, so it runs from 0 up to the cuts' total.
+// foliage that the cuts take before that season. Seasons count from 0, so that's nothing for season
+// 0, and the cuts' total for the season after the last.
 pub fn Forecast.largest_excess(self, lost_before: fn(Size) -> Foliage) -> Amount {
   claim result >= 0
 

@@ -54,6 +54,7 @@ fn Tree.mark_limbs(self, limbs: [Size]) -> List<Bool> {
   }
 
   for at, branch in @branches {
+    // A parent comes before its offshoots, so the marks behind `at` are final.
     invariant every done in 0..at {
       is_marked[done] == (limbs.has(done) or has_marked_parent(@branches[done], is_marked))
     }

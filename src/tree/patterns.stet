@@ -98,7 +98,7 @@ internal fn NameIndex.take_cuts(edit self, tree: Tree, words: [Str]) -> List<Tex
     if matches.next() is not none { continue }
     if tree.has_name_with(prefix) { fail TreeError.spent_pattern(word) }
 
-    // The pattern is a misspelling, and the error names the line's first.
+    // It matches no branch at all, so it's a misspelling. An earlier one on the line comes first.
     fail TreeError.unknown_branch(named.first_where(name => not tree.positions.has(name)) else word)
   }
 
